@@ -1,0 +1,50 @@
+// A carrier is anything that can talk under water: the buoy, an instrument or a submersible.
+
+pub const allowance = 8
+
+// How far a carrier's voice reaches, in the units of a Spot.
+pub const range = 80
+
+pub type CarrierId = Int
+pub type ReadingId = Int
+
+// A copy always has at least one permit.
+pub type Permits = Int where it >= 1
+
+// `memory` is how many copies fit. The buoy needs none, since it radios each reading ashore.
+pub table Kind | memory: Int {
+  buoy         | 0
+  instrument   | 10
+  submersible  | 24
+}
+
+pub data Spot { x: Int, y: Int }
+
+pub fn Spot.reaches(self, other: Spot) -> Bool {
+  (across, down) = (@x - other.x, @y - other.y)
+  across * across + down * down <= range * range
+}
+
+// The buoy numbers its deliveries from 1, and carriers always pass on all that they've heard. So
+// one number says what a carrier knows: it has word of every delivery up to `heard`.
+// `met_buoy_at` is a beat of the network's clock, or 0 for never.
+pub data Carrier {
+  kind: Kind,
+  at: Spot,
+  copies: Map<ReadingId, Permits> = Map(),
+  heard: Int = 0,
+  met_buoy_at: Int = 0,
+}
+
+pub fn Carrier.permits(self, reading: ReadingId) -> Int { @copies.get(reading) else 0 }
+
+pub fn Carrier.has_room(self) -> Bool { @copies.size < @kind.memory }
+
+// How many of its permits for a reading this carrier would hand to another. Only a submersible
+// takes any, since an instrument keeps its memory for its own readings.
+pub fn Carrier.offer(self, taker: Carrier, reading: ReadingId) -> Int {
+  if taker.kind != :submersible or not taker.has_room() or taker.copies.has(reading) { return 0 }
+
+  held = @permits(reading)
+  if held == 1 and taker.met_buoy_at > @met_buoy_at { 1 } else { held / 2 }
+}
