@@ -1,6 +1,7 @@
 // Who holds which readings, and who has heard of their delivery. Other modules can only change a
 // Network through these methods, so its claims hold whatever the rest of the world does.
 import ./carrier { Carrier, CarrierId, Kind, ReadingId, Spot, allowance }
+import ./laws
 
 pub const buoy: CarrierId = 0
 
@@ -31,7 +32,15 @@ pub type Network {
   }
   claim every id, reading in @readings { id < @next_reading and reading.retired >= 0 }
   claim every id, _ in @carriers { id < @next_carrier }
+  // Nobody has heard of more deliveries than the buoy has logged.
   claim @carriers.has(buoy)
+    and every _, carrier in @carriers { 0 <= carrier.heard <= @carriers[buoy].heard }
+  // No reading is ever lost: until it's delivered, all eight of its permits are still held.
+  claim every _, reading in @readings { reading.delivery is not none or reading.retired == 0 }
+  claim every method { laws.trades_are_in_range(old self, self) }
+  claim every method { laws.copies_wait_for_word(old self, self) }
+  claim every method { laws.word_travels_by_meeting(old self, self) }
+  claim every method { laws.word_starts_at_the_buoy(old self, self) }
 
 pub fn Network.new(buoy_at: Spot) -> Network {
   var carriers = Map<CarrierId, Carrier>()
@@ -50,6 +59,13 @@ pub fn Network.join(edit self, kind: Kind, at: Spot) -> CarrierId {
   @next_carrier += 1
   @carriers[id] = Carrier { kind, at }
   id
+}
+
+// A carrier can only be hauled out at the buoy, and only once its memory is empty.
+pub fn Network.leave(edit self, id: CarrierId) -> Bool {
+  if not @are_in_range(id, buoy) or @carriers[id].copies.size > 0 { return false }
+  _ = @carriers.swap_remove(id)
+  true
 }
 
 pub fn Network.move(edit self, id: CarrierId, to: Spot) { @carriers[id].at = to }
@@ -103,4 +119,52 @@ pub fn Network.hand_over(edit self, giver: CarrierId, taker: CarrierId, id: Read
 
   @carriers[taker].copies[id] = given
   given
+}
+
+// Enters a reading in the buoy's log. The courier keeps its copy until it hears of that.
+pub fn Network.deliver(edit self, courier: CarrierId, id: ReadingId) -> Bool {
+  require @carriers.has(courier) and @readings.has(id)
+  spec has_arrived = old (@are_in_range(courier, buoy) and @carriers[courier].copies.has(id))
+  claim result == (has_arrived and (old @readings[id]).delivery is none)
+  claim if has_arrived { @readings[id].delivery is not none }
+
+  if not @are_in_range(courier, buoy) or not @carriers[courier].copies.has(id) { return false }
+  if @readings[id].delivery is not none { return false }
+  @carriers[buoy].heard += 1
+  @readings[id].delivery = @carriers[buoy].heard
+  true
+}
+
+// Passes on word of deliveries, and returns whether any of it was new to the listener.
+pub fn Network.tell(edit self, teller: CarrierId, listener: CarrierId) -> Bool {
+  require @carriers.has(teller) and @carriers.has(listener)
+  claim if old @are_in_range(teller, listener) {
+    @carriers[listener].heard >= @carriers[teller].heard
+  }
+
+  if not @are_in_range(teller, listener) { return false }
+  if teller == buoy { @carriers[listener].met_buoy_at = @now }
+  if @carriers[teller].heard <= @carriers[listener].heard { return false }
+  @carriers[listener].heard = @carriers[teller].heard
+  true
+}
+
+pub fn Network.has_word(self, holder: CarrierId, id: ReadingId) -> Bool {
+  @readings[id].delivery is some(number) and number <= @carriers[holder].heard
+}
+
+// Discards a copy and retires its permits, if its holder has word that it was delivered.
+pub fn Network.discard(edit self, holder: CarrierId, id: ReadingId) -> Bool {
+  require @carriers.has(holder) and @readings.has(id)
+  claim if old @has_word(holder, id) { not @carriers[holder].copies.has(id) }
+
+  if not @has_word(holder, id) { return false }
+  permits = @carriers[holder].copies.swap_remove(id) else return false
+  @readings[id].retired += permits
+  true
+}
+
+// Closes the books on a reading once all of its permits are retired, so that they don't pile up.
+pub fn Network.forget(edit self, id: ReadingId) {
+  if @readings[id].retired == allowance { _ = @readings.swap_remove(id) }
 }

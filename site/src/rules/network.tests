@@ -50,3 +50,59 @@ test "an instrument fills up at 10 copies, and a submersible at 24" {
 
   expect network.carriers[sub].copies.size == 24
 }
+
+fn visit_buoy(edit network: Network, sub: CarrierId) {
+  network.tick()
+  network.move(sub, Spot { x: 0, y: 10 })
+  for id in network.carriers[sub].copies.keys() { _ = network.deliver(sub, id) }
+  _ = network.tell(buoy, sub)
+}
+
+test "a last permit goes to whichever has met the buoy more recently, and not back" {
+  var (network, instrument, reading) = one_reading()
+  subs = List.filled_by(4, _ => network.join(:submersible, deep))
+  (earlier, later) = (subs[2], subs[3])
+  for sub in [earlier, later] {
+    visit_buoy(edit network, sub)
+    network.move(sub, deep)
+  }
+
+  for sub in subs[..3] { _ = network.hand_over(instrument, sub, reading) }
+  expect network.hand_over(earlier, later, reading) == 1
+  expect not network.carriers[earlier].copies.has(reading)
+  expect network.hand_over(later, earlier, reading) == 0
+}
+
+test "an instrument keeps a delivered reading until word is carried down to it" {
+  var (network, instrument, reading) = one_reading()
+  sub = network.join(:submersible, deep)
+  _ = network.hand_over(instrument, sub, reading)
+  expect not network.deliver(sub, reading)
+  expect not network.discard(sub, reading)
+
+  visit_buoy(edit network, sub)
+  expect network.discard(sub, reading)
+  expect not network.tell(sub, instrument)
+  expect not network.discard(instrument, reading)
+  network.forget(reading)
+  expect network.readings[reading].retired == 4
+
+  network.move(sub, deep)
+  expect network.tell(sub, instrument)
+  expect network.carriers[instrument].met_buoy_at == 0
+  expect network.discard(instrument, reading)
+  network.forget(reading)
+  expect network.readings.size == 0
+}
+
+test "a carrier can't leave with a copy, or away from the buoy" {
+  var (network, instrument, reading) = one_reading()
+  sub = network.join(:submersible, deep)
+  expect not network.leave(sub)
+  _ = network.hand_over(instrument, sub, reading)
+  visit_buoy(edit network, sub)
+  expect not network.leave(sub)
+  expect network.discard(sub, reading)
+  expect network.leave(sub)
+  expect not network.leave(buoy)
+}
