@@ -1,0 +1,58 @@
+// What carriers do on each beat of the clock. A meeting moves one reading each way on a beat, so a
+// brief one may not be long enough for everything.
+import ../rules/carrier { CarrierId, ReadingId }
+import ../rules/network { Network, buoy }
+
+pub type Event =
+  | recorded(source: CarrierId, reading: ReadingId, patch: Int)
+  | handed(giver: CarrierId, taker: CarrierId, reading: ReadingId)
+  | delivered(courier: CarrierId, reading: ReadingId, patch: Int)
+  | told(teller: CarrierId, listener: CarrierId)
+  | discarded(holder: CarrierId, reading: ReadingId)
+
+// Word goes round first, so that nobody hands on a reading that the other knows is delivered.
+pub fn hold(edit network: Network, edit events: List<Event>) {
+  pairs = pairs_in_range(network)
+  for (teller, listener) in pairs {
+    if network.tell(teller, listener) { events.push(:told(teller, listener)) }
+  }
+
+  for (giver, taker) in pairs {
+    if trade(edit network, giver, taker) is some(event) { events.push(event) }
+  }
+
+  for holder in network.carriers.keys() {
+    if discard_one(edit network, holder) is some(event) { events.push(event) }
+  }
+}
+
+// Each pair is listed both ways round.
+pub fn pairs_in_range(network: Network) -> List<(CarrierId, CarrierId)> {
+  ids = network.carriers.keys()
+  ids.flat_map(a => ids.filter(b => network.are_in_range(a, b)).map(b => (a, b)))
+}
+
+// Passes on the oldest reading that can be passed.
+fn trade(edit network: Network, giver: CarrierId, taker: CarrierId) -> Event? {
+  for id in network.carriers[giver].copies.keys().sorted() {
+    if network.has_word(giver, id) { continue }
+    if taker == buoy and network.deliver(giver, id) {
+      return :delivered(giver, id, network.readings[id].patch)
+    }
+
+    if network.hand_over(giver, taker, id) > 0 { return :handed(giver, taker, id) }
+  }
+
+  none
+}
+
+fn discard_one(edit network: Network, holder: CarrierId) -> Event? {
+  for id in network.carriers[holder].copies.keys() {
+    if network.discard(holder, id) {
+      network.forget(id)
+      return :discarded(holder, id)
+    }
+  }
+
+  none
+}
