@@ -1,0 +1,73 @@
+// How an instrument or a submersible moves. What it carries is kept by the Network.
+import shading { Vec2, mix, random, vec2 }
+import ../rules/carrier { CarrierId, Kind }
+import ./path { Path }
+import ./trench
+
+const transit_speed: F32 = 120
+
+pub type Stage = outbound | working | homeward
+
+// A survey lists the patches to read, with the next one first.
+pub type Job = patrol(Path) | survey(List<Int>)
+
+// `heading` lags behind the craft's turns, and `throttle` is its share of full speed.
+pub data Craft {
+  key id: CarrierId,
+  name: Text,
+  job: Job,
+  at: Vec2,
+  course: Path,
+  stage: Stage = :outbound,
+  traveled: F32 = 0,
+  heading: Vec2 = vec2(1, 0),
+  throttle: F32 = 1,
+  seconds_since_trade: F32 = 9,
+}
+
+pub fn Craft.kind(self) -> Kind {
+  if @job is :patrol(_) { :submersible } else { :instrument }
+}
+
+pub fn Craft.is_home(self) -> Bool { @stage == :homeward and @traveled >= @course.length() }
+
+pub fn Craft.recall(edit self) {
+  (@stage, @course, @traveled) = (:homeward, path.between(@at, trench.hydrophone), 0)
+}
+
+pub fn Craft.swim(edit self, seconds: F32) {
+  // A craft slows down while it has something to trade.
+  @seconds_since_trade += seconds
+  @throttle = mix(@throttle, if @seconds_since_trade < 0.5 { 0.3 } else { 1 }, seconds * 3)
+  @traveled += @full_speed() * @throttle * seconds
+  if @traveled >= @course.length() and @stage != :homeward { @carry_on_working() }
+
+  next = @course.at(@traveled)
+  @heading = @heading.mix((next - @at).normalize_or_zero(), seconds * 5)
+  @at = next
+}
+
+// No two submersibles cruise at the same speed, so two whose loops touch will meet sooner or later.
+fn Craft.full_speed(self) -> F32 {
+  if @stage == :working { 52 + random(@id) * 22 } else { transit_speed }
+}
+
+fn Craft.carry_on_working(edit self) {
+  @stage = :working
+  if @job is :patrol(patrol) {
+    @traveled -= @course.length()
+    @course = patrol
+  }
+}
+
+// An instrument goes round its survey forever, which keeps the chart fresh.
+pub fn Craft.next_patch(edit self) -> Int? {
+  if @stage != :working { return none }
+  if edit @job is :survey(plan) {
+    patch = plan.remove(0)
+    plan.push(patch)
+    return patch
+  }
+
+  none
+}

@@ -1,0 +1,141 @@
+// The whole simulation: the fleet, what it carries, and the chart that it's filling in.
+import shading { Vec2, vec2 }
+import ../rules/carrier { CarrierId, Kind, Spot }
+import ../rules/network { Network, buoy }
+import ./chart { Chart }
+import ./craft { Craft, Job }
+import ./meetings { Event }
+import ./path { Path }
+import ./trench
+
+pub const beats_per_second = 8
+const beat_seconds: F32 = 1 / F32(beats_per_second)
+const beats_per_reading = 16
+
+pub const most_instruments = 16
+
+const names: List<Text> = [
+  "Minnow", "Pipit", "Limpet", "Sprat", "Winkle", "Guppy", "Cockle", "Dab", "Blenny", "Smelt",
+  "Goby", "Krill",
+]
+
+pub const most_submersibles = names.size
+
+pub type Expedition {
+  pub readonly network: Network,
+  pub readonly fleet: List<Craft> = [],
+  pub readonly chart: Chart = Chart(),
+  pub readonly time: F64 = 0.0,
+  seconds_since_beat: F32 = 0,
+  instruments_dropped: Int = 0,
+}
+
+pub fn Expedition.new() -> Expedition { Expedition { network: Network(spot(trench.hydrophone)) } }
+
+fn spot(at: Vec2) -> Spot {
+  Spot { x: at.x.round().to_int_clamped(), y: at.y.round().to_int_clamped() }
+}
+
+pub fn Expedition.count(self, kind: Kind) -> Int { @fleet.count(craft => craft.kind() == kind) }
+
+pub fn Expedition.craft(self, id: CarrierId) -> read Craft? {
+  @fleet.first_where(craft => craft.id == id)
+}
+
+// A craft that's no longer in the fleet was hauled out at the buoy.
+pub fn Expedition.place_of(self, id: CarrierId) -> Vec2 { @craft(id)?.at else trench.hydrophone }
+
+// ## Orders
+
+// Drops an instrument from the surface, unless they're all in the water already.
+pub fn Expedition.drop_instrument(edit self, near: Vec2) -> CarrierId? {
+  if @count(:instrument) >= most_instruments { return none }
+  station = trench.in_open_water(near)
+  at = trench.in_open_water(vec2(station.x, 0))
+  id = @network.join(:instrument, spot(at))
+  @instruments_dropped += 1
+  name = "Instrument {@instruments_dropped}"
+  job = Job.survey(@chart.plan_survey(station))
+  @fleet.push(Craft { id, name, job, at, course: path.between(at, station) })
+  id
+}
+
+// Launches a submersible from the buoy, unless they're all in the water already.
+pub fn Expedition.launch(edit self, patrol: Path) -> CarrierId? {
+  name = try names.first_where(spare => @fleet.all(craft => craft.name != spare))
+  at = trench.hydrophone
+  id = @network.join(:submersible, spot(at))
+  @fleet.push(Craft { id, name, job: :patrol(patrol), at, course: path.between(at, patrol.at(0)) })
+  id
+}
+
+// A craft can't just vanish with its copies, so it takes them to the buoy first.
+pub fn Expedition.recall(edit self, id: CarrierId) {
+  for edit craft in @fleet {
+    if craft.id == id { craft.recall() }
+  }
+}
+
+// ## Time
+
+// Lets some time pass, and returns what happened in it.
+pub fn Expedition.advance(edit self, seconds: F32) -> List<Event> {
+  var events = List<Event>(), left = seconds
+  while left > 0 {
+    step = min(left, beat_seconds)
+    left -= step
+    @time += step
+    for edit craft in @fleet { craft.swim(step) }
+
+    @seconds_since_beat += step
+    if @seconds_since_beat >= beat_seconds {
+      @seconds_since_beat -= beat_seconds
+      events.append(@beat())
+    }
+  }
+
+  events
+}
+
+fn Expedition.beat(edit self) -> List<Event> {
+  @network.tick()
+  for craft in @fleet { @network.move(craft.id, spot(craft.at)) }
+
+  var events = @take_readings()
+  meetings.hold(edit @network, edit events)
+  for event in events { @respond_to(event) }
+
+  for id in @fleet.filter(craft => craft.is_home()).map(craft => craft.id) {
+    if @network.leave(id) { @fleet.retain(craft => craft.id != id) }
+  }
+
+  events
+}
+
+// An instrument whose memory is full waits, and skips nothing.
+fn Expedition.take_readings(edit self) -> List<Event> {
+  var events = List<Event>()
+  for edit craft in @fleet {
+    is_due = (@network.now + craft.id * 5) % beats_per_reading == 0
+    if not is_due or not @network.carriers[craft.id].has_room() { continue }
+    patch = craft.next_patch() else continue
+    reading = @network.record(craft.id, patch) else panic("it had room")
+    events.push(:recorded(craft.id, reading, patch))
+  }
+
+  events
+}
+
+fn Expedition.respond_to(edit self, event: Event) {
+  if event is :handed(giver, taker, _) { @linger(giver, taker) }
+  if event is :delivered(courier, _, patch) {
+    @linger(courier, buoy)
+    @chart.color_in(patch, @time)
+  }
+}
+
+fn Expedition.linger(edit self, a: CarrierId, b: CarrierId) {
+  for edit craft in @fleet {
+    if craft.id == a or craft.id == b { craft.seconds_since_trade = 0 }
+  }
+}

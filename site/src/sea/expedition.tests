@@ -1,0 +1,87 @@
+import ./opening
+
+test "an instrument sinks to its station, fills its memory, and charts nothing by itself" {
+  var sea = Expedition()
+  id = sea.drop_instrument(vec2(600, 500)) else panic("none were out")
+  _ = sea.advance(60)
+  expect (sea.place_of(id) - vec2(600, 500)).length() < 0.1
+  expect sea.network.carriers[id].copies.size == 10
+  expect sea.chart.entries.size == 0
+}
+
+test "a deep loop delivers nothing until a second one links it to the buoy" {
+  var sea = Expedition()
+  _ = sea.drop_instrument(vec2(700, 600))
+  _ = sea.launch(opening.oval(vec2(750, 450), vec2(60, 170), 0))
+  _ = sea.advance(90)
+  expect sea.chart.entries.size == 0
+
+  _ = sea.launch(opening.oval(vec2(780, 210), vec2(60, 170), 0))
+  _ = sea.advance(180)
+  expect sea.chart.entries.size >= 10
+  expect sea.chart.entries.all(
+    (patch, _) => (chart.patches[patch] - vec2(700, 600)).length() <= 150
+  )
+}
+
+test "a recalled craft delivers what it holds before it leaves" {
+  var sea = Expedition()
+  id = sea.drop_instrument(vec2(600, 500)) else panic("none were out")
+  _ = sea.advance(60)
+  sea.recall(id)
+  _ = sea.advance(15)
+  expect sea.fleet.is_empty() and sea.network.readings.size == 0
+  expect sea.chart.entries.size == 10
+}
+
+test "there are 16 instruments and 12 submersibles" {
+  var sea = Expedition()
+  for _ in 0..20 {
+    _ = sea.drop_instrument(vec2(600, 500))
+    _ = sea.launch(opening.oval(vec2(800, 200), vec2(90, 90), 0))
+  }
+
+  expect (sea.count(:instrument), sea.count(:submersible)) == (16, 12)
+}
+
+test "left alone, the opening fleet goes on bringing news from every instrument" {
+  set_time_limit(120s)
+  var sea = opening.fleet()
+  for _ in 0..6 {
+    var sources = Set<CarrierId>()
+    for event in sea.advance(300) {
+      if event is :recorded(source, _, _) { sources.add(source) }
+    }
+
+    expect sources.size == 4
+  }
+
+  expect sea.chart.percent() >= 25
+}
+
+type Order = drop(u8, u8) | launch(u8, u8) | recall(u8) | wait
+
+// The Network's proofs go by where it's told that the carriers are. This checks what it's told.
+test "whatever the orders, craft stay afloat and only trade at close quarters" (
+  orders: [Order; 10],
+) {
+  set_time_limit(120s)
+  var sea = opening.fleet()
+  for order in orders {
+    match order {
+      :drop(x, y) => _ = sea.drop_instrument(vec2(F32(x) * 7, F32(y) * 4))
+      :launch(x, y) => _ = sea.launch(opening.oval(vec2(F32(x) * 6, F32(y) * 4), vec2(200, 90), 0))
+      :recall(id) => sea.recall(id % 12)
+      :wait => _ = sea.advance(5)
+    }
+
+    for _ in 0..8 {
+      for event in sea.advance(beat_seconds) {
+        if event is :handed(a, b, _) { expect (sea.place_of(a) - sea.place_of(b)).length() < 82 }
+      }
+    }
+
+    expect sea.fleet.all(craft => trench.is_water(craft.at))
+    expect sea.fleet.all(craft => sea.network.carriers[craft.id].at == spot(craft.at))
+  }
+}
