@@ -2,8 +2,12 @@
 import browser
 import gpu
 import graphics
-import shading { vec2 }
-import ./page/lens { Lens }
+import extra/gestures
+import extra/zoomable/buttons
+import widgets/toasts
+import ./page/helm
+import ./page/lens
+import ./page/masthead { Masthead }
 import ./page/world
 
 var screen: HTMLCanvasElement? = none
@@ -33,18 +37,40 @@ task play {
     world.advance(F32(min(now - last_frame, 250.0) / 1000.0))
     last_frame = now
     graphics.resize_to_display(canvas)
-    world.seen_by(Lens { window: vec2(F32(canvas.width), F32(canvas.height)) }.camera())
-      .draw(canvas)
+    helm.resize(F32(canvas.client_width), F32(canvas.client_height))
+    world.seen_by(helm.sight.camera(), helm.preview()).draw(canvas)
   }
 }
 
 view Page() {
   <main class="dark">
-    <canvas
-      role="img"
-      aria-label="A chart of an ocean trench"
-      on.mount={@screen = element}
-    ></canvas>
+    <Trench/>
+    <Masthead/>
+    <buttons.Buttons
+      can_zoom_in={helm.sight.zoom < lens.most_zoom}
+      can_zoom_out={helm.sight.zoom > 1}
+      on.zoom={helm.zoom(value)}
+    />
+    <toasts.ToastList/>
     if @has_gpu == false { <p class="alert">"This page needs WebGPU."</p> }
   </main>
+}
+
+view Trench() {
+  <canvas
+    role="img"
+    aria-label="A gray chart of an ocean trench, which is colored in as submersibles carry glowing readings up to a buoy."
+    tabindex="0"
+    on.mount={@screen = element}
+    on.pointerdown={helm.press(event)}
+    on.pointermove={helm.move(event)}
+    on.pointerup={helm.lift(event)}
+    on.pointercancel={helm.cancel(event)}
+    on.pointerleave={helm.leave()}
+    on.wheel.prevent={helm.follow(gestures.wheel(event, always_zooms: true))}
+    on.keydown={
+      window = helm.sight.window.to_f64()
+      if gestures.key(event, window.x, window.y) is some(motion) { helm.follow(motion) }
+    }
+  ></canvas>
 }

@@ -1,11 +1,11 @@
-import shading { Vec2 }
+import shading { Vec2, vec2 }
 import test_tabs { BrowserTab, css, open_blank_tab, wait }
 import ./page/lens
 import ./sea/opening
 
 with test_tabs
 
-const test_lens = lens.Lens { window: Vec2 { x: 960, y: 600 } }
+const test_lens = lens.Lens { window: vec2(960, 600) }
 
 fn open_trench() -> BrowserTab {
   tab = open_blank_tab()
@@ -42,4 +42,60 @@ test "the first screen has a partly colored chart, the buoy, instruments and sub
   _ = sea.advance(100)
   hull = color_at(tab, sea.place_of(5))
   expect hull.0 > 240 and hull.1 > 190 and hull.2 < 130
+}
+
+fn point_at(tab: BrowserTab, place: Vec2) {
+  at = test_lens.to_window(place).to_f64()
+  tab.point_at(css("canvas"), at.x, at.y)
+}
+
+fn touch(tab: BrowserTab, places: [Vec2]) {
+  point_at(tab, places[0])
+  tab.pointer_down()
+  for place in places[1..] { point_at(tab, place) }
+  tab.pointer_up()
+}
+
+// Drawing is slow in a test, so only the last frame is drawn.
+fn let_pass(tab: BrowserTab, time: Duration) {
+  tab.set_gpu_drawing(false)
+  tab.set_frame_rate(4)
+  wait(time)
+  tab.set_gpu_drawing(true)
+  wait(500ms)
+}
+
+test "a tap drops an instrument, whose patch stays gray until a drawn loop fetches its readings" {
+  set_time_limit(120s)
+  tab = open_trench()
+  (station, beside) = (vec2(1280, 420), vec2(1350, 385))
+  touch(tab, [station])
+  tab.click("8×")
+  let_pass(tab, 4s)
+  expect color_at(tab, station).1 > 240
+  expect is_gray(tab, beside)
+
+  touch(tab, [vec2(1250, 400), vec2(1000, 300), vec2(800, 60), vec2(1100, 150)])
+  let_pass(tab, 12s)
+  expect not is_gray(tab, beside)
+}
+
+test "a loop that's too small is explained, and pausing stops the news" {
+  set_time_limit(120s)
+  tab = open_trench()
+  touch(tab, [vec2(1200, 200), vec2(1230, 200)])
+  expect tab.is_visible("That loop is too small to patrol.")
+  tab.click("Pause")
+  totals = tab.texts(css(".totals"))
+  let_pass(tab, 15s)
+  expect tab.texts(css(".totals")) == totals
+  tab.click("8×")
+  let_pass(tab, 5s)
+  expect tab.texts(css(".totals")) != totals
+}
+
+test "a browser with no GPU is told so" {
+  tab = open_blank_tab()
+  tab.visit("/")
+  expect tab.is_visible("This page needs WebGPU.")
 }

@@ -1,15 +1,20 @@
 // The page's expedition. None of it is kept on the GPU, so it survives the loss of one.
-import shading { Camera2d }
+import shading { Camera2d, Vec2, rgb }
+import widgets/toasts
 import ../picture/ink
 import ../picture/plankton { Plankton }
 import ../picture/scene { Scene }
 import ../picture/sketch { Sketch }
 import ../picture/vessels
+import ../rules/carrier { CarrierId }
 import ../sea/expedition { Expedition }
 import ../sea/opening
+import ../sea/path
 
 pub var sea = under_way()
+pub var speed = 1
 var motes = Plankton()
+pub var selected: CarrierId? = none
 
 // The first screen should already have some color, and readings on the move.
 fn under_way() -> Expedition {
@@ -18,14 +23,44 @@ fn under_way() -> Expedition {
   started
 }
 
-pub fn advance(seconds: F32) {
+pub fn set_speed(times: Int) { @speed = times }
+
+pub fn craft_near(at: Vec2) -> CarrierId? {
+  nearest = try @sea.fleet.min_by(craft => (craft.at - at).length())
+  if (nearest.at - at).length() < 32 { nearest.id } else { none }
+}
+
+pub fn tap(at: Vec2) {
+  @selected = craft_near(at)
+  if @selected is none and @sea.drop_instrument(at) is none {
+    toasts.show("Every instrument is in the water. Tap one to recall it.")
+  }
+}
+
+pub fn launch_along(stroke: [Vec2]) {
+  patrol = path.loop_along(stroke) else {
+    toasts.show("That loop is too small to patrol.")
+    return
+  }
+
+  if @sea.launch(patrol) is none {
+    toasts.show("Every submersible is in the water. Tap one to recall it.")
+  }
+}
+
+pub fn show_range(edit guides: Sketch, id: CarrierId) {
+  guides.ring(@sea.place_of(id), F32(carrier.range), rgb(0.15, 0.3, 0.35))
+}
+
+pub fn advance(real_seconds: F32) {
+  seconds = real_seconds * F32(@speed)
   events = @sea.advance(seconds)
   @motes.advance(@sea, events, seconds)
 }
 
-pub fn seen_by(camera: Camera2d) -> Scene {
+pub fn seen_by(camera: Camera2d, take overlay: Sketch) -> Scene {
   time = F32(@sea.time)
-  var overlay = Sketch()
+  if @selected is some(id) and @sea.craft(id) is not none { show_range(edit overlay, id) }
   vessels.sketch_all(edit overlay, @sea, time)
   @motes.sketch(edit overlay, @sea, none, time)
   Scene { camera, time, blots: ink.blots(@sea.chart, @sea.time), hidden: Sketch(), overlay }

@@ -1,0 +1,83 @@
+// What the pointer does. A tap drops an instrument or picks a craft, a drag draws a loop, and the
+// wheel, a pinch or a drag with Shift moves the view.
+import shading { Vec2, gray, vec2 }
+import extra/gestures { Motion, Pointers }
+import ../picture/sketch { Sketch }
+import ../sea/chart
+import ../sea/trench
+import ./lens { Lens }
+import ./world
+
+pub var sight = Lens {}
+var pointers = Pointers.new()
+var stroke: List<Vec2> = []
+var hovered: Vec2? = none
+
+pub fn resize(width: F32, height: F32) {
+  window = vec2(max(width, 1), max(height, 1))
+  if window == @sight.window { return }
+  @sight.window = window
+
+  // The whole trench would be tiny on an upright phone, which gets a closer view instead.
+  @sight.zoom = max(@sight.zoom, window.y / window.x)
+  zoom(1.0)
+}
+
+pub fn follow(motion: Motion) { @sight.follow(motion) }
+
+pub fn zoom(scale: F64) {
+  follow(Motion { x: F64(@sight.window.x / 2), y: F64(@sight.window.y / 2), scale })
+}
+
+pub fn press(event: PointerEvent) {
+  @pointers.press(event)
+  is_drawing = @pointers.count() == 1 and event.button == 0 and not event.shift
+  @stroke.clear()
+  if is_drawing { @stroke.push(@sight.to_trench(event.x, event.y)) }
+}
+
+pub fn move(event: PointerEvent) {
+  at = @sight.to_trench(event.x, event.y)
+  @hovered = at
+  motion = @pointers.move(event) else return
+  if @stroke.is_empty() { follow(motion) } else { @stroke.push(at) }
+}
+
+pub fn lift(event: PointerEvent) {
+  @pointers.lift(event)
+  if @stroke.size == 1 { world.tap(@stroke[0]) }
+  if @stroke.size > 1 { world.launch_along(@stroke) }
+  @stroke.clear()
+}
+
+pub fn cancel(event: PointerEvent) {
+  @pointers.cancel(event)
+  @stroke.clear()
+}
+
+pub fn leave() { @hovered = none }
+
+// Shows the loop that's being drawn, or else what an instrument would reach from here.
+pub fn preview() -> Sketch {
+  var guides = Sketch()
+  for k in 1..@stroke.size {
+    guides.line(
+      trench.in_open_water(@stroke[k - 1]),
+      trench.in_open_water(@stroke[k]),
+      1.8,
+      gray(0.9),
+    )
+  }
+
+  if @stroke.size > 1 {
+    for id, _ in world.sea.network.carriers { world.show_range(edit guides, id) }
+  } else if @hovered is some(at) and trench.is_water(at) {
+    if world.craft_near(at) is some(id) {
+      world.show_range(edit guides, id)
+    } else {
+      guides.ring(trench.in_open_water(at), chart.reach, gray(0.07))
+    }
+  }
+
+  guides
+}

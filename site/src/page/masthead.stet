@@ -1,0 +1,31 @@
+// The title, the running totals and the controls along the top.
+import icons { Icon }
+import ../rules/network { buoy }
+import ./world
+
+pub view Masthead() {
+  live delivered = world.sea.network.carriers[buoy].heard
+  live waiting = world.sea.network.readings.count((_, reading) => reading.delivery is none)
+
+  <header class="masthead">
+    <hgroup>
+      <h1>"News From the Trench"</h1>
+      <p class="totals">
+        "{world.sea.chart.percent()}% charted · {@delivered} delivered · {@waiting} on the way"
+      </p>
+    </hgroup>
+    <div class="controls">
+      <div class="segmented" role="group" aria-label="Speed">
+        <button aria-label="Pause" aria-pressed={world.speed == 0} on.click={world.set_speed(0)}>
+          <Icon name={icons.pause}/>
+        </button>
+        for speed in [1, 3, 8] {
+          <button aria-pressed={world.speed == speed} on.click={world.set_speed(speed)}>
+            "{speed}×"
+          </button>
+        }
+      </div>
+      <p><b>"Tap"</b>" to drop an instrument. "<b>"Drag"</b>" to draw a patrol loop."</p>
+    </div>
+  </header>
+}
