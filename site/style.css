@@ -17,7 +17,32 @@ canvas { position: fixed; inset: 0; width: 100%; height: 100%; touch-action: non
 .controls { display: grid; justify-items: end; gap: 0.2rem; }
 .controls button { pointer-events: auto; }
 
+.lettering span { position: fixed; translate: -50% -50%; white-space: nowrap; pointer-events: none; user-select: none; }
+.lettering .depth { left: 0.6rem; translate: 0 -50%; font-size: 0.75rem; color: #8d939c; }
+.name { font-size: 0.7rem; color: #dfe7f0b0; text-shadow: 0 0 3px black; }
+.rumor {
+  width: 1.9rem; border: 1px dashed; border-radius: 50%; color: #a3a9b3;
+  font: italic 1.1rem/1.75rem var(--font-heading); text-align: center;
+}
+
+.panel {
+  position: fixed; bottom: 1rem; width: min(21rem, 26vw); padding: 0.8rem 1rem;
+  display: grid; gap: 0.4rem; font-size: 0.85rem;
+  background: #0c0e12d8; border: 1px solid #ffffff1c; border-radius: 10px;
+}
+.panel h2 { font: 600 0.75rem var(--font-sans); letter-spacing: 0.06em; color: var(--gold); }
+.panel :is(p, ul) { margin: 0; padding: 0; list-style: none; }
+.news { left: 3.6rem; pointer-events: none; }
+.news li { padding: 0.3rem 0; font: 0.95rem/1.25 var(--font-heading); border-bottom: 1px solid #ffffff14; animation: breaking 6s; }
+.news li:first-child { font-size: 1.25rem; }
+.news small { font: 0.7rem var(--font-sans); white-space: nowrap; color: #98a0ab; }
+@keyframes breaking { from { color: var(--gold); text-shadow: 0 0 14px var(--gold); } }
+
 @media (max-width: 760px) {
+  .panel { bottom: 0.4rem; width: calc(50vw - 0.6rem); padding: 0.5rem; font-size: 0.7rem; }
+  .news { left: 0.4rem; }
+  .news li:first-child { font-size: 0.95rem; }
+  .news li + li { display: none; }
   .masthead h1 { font-size: 1.4rem; }
   .controls { display: flex; align-items: center; gap: 0.7rem; font-size: 0.75rem; }
   .controls .segmented { flex: none; }

@@ -8,6 +8,7 @@ import widgets/toasts
 import ./page/helm
 import ./page/lens
 import ./page/masthead { Masthead }
+import ./page/news { Headlines, Lettering }
 import ./page/world
 
 var screen: HTMLCanvasElement? = none
@@ -45,7 +46,9 @@ task play {
 view Page() {
   <main class="dark">
     <Trench/>
+    <Lettering/>
     <Masthead/>
+    <Headlines/>
     <buttons.Buttons
       can_zoom_in={helm.sight.zoom < lens.most_zoom}
       can_zoom_out={helm.sight.zoom > 1}

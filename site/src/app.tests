@@ -99,3 +99,19 @@ test "a browser with no GPU is told so" {
   tab.visit("/")
   expect tab.is_visible("This page needs WebGPU.")
 }
+
+test "a wonder is hidden until it's charted, and then it's drawn and makes the news" {
+  set_time_limit(120s)
+  tab = open_trench()
+  mantle = vec2(1040, 440)
+  expect is_gray(tab, mantle)
+  expect tab.is_visible("3 of 11 discoveries") and tab.count(css(".rumor")) == 8
+
+  touch(tab, [vec2(1000, 380)])
+  touch(tab, [vec2(980, 330), vec2(800, 50)])
+  tab.click("8×")
+  let_pass(tab, 10s)
+  (red, green, _) = color_at(tab, mantle)
+  expect red > 200 and red > green + 40
+  expect tab.texts(css(".news li")).has("Giant squid is real, and looking at us 5,280 m")
+}

@@ -6,6 +6,7 @@ import ../picture/plankton { Plankton }
 import ../picture/scene { Scene }
 import ../picture/sketch { Sketch }
 import ../picture/vessels
+import ../picture/wildlife
 import ../rules/carrier { CarrierId }
 import ../sea/expedition { Expedition }
 import ../sea/opening
@@ -63,5 +64,11 @@ pub fn seen_by(camera: Camera2d, take overlay: Sketch) -> Scene {
   if @selected is some(id) and @sea.craft(id) is not none { show_range(edit overlay, id) }
   vessels.sketch_all(edit overlay, @sea, time)
   @motes.sketch(edit overlay, @sea, none, time)
-  Scene { camera, time, blots: ink.blots(@sea.chart, @sea.time), hidden: Sketch(), overlay }
+  Scene {
+    camera,
+    time,
+    blots: ink.blots(@sea.chart, @sea.time),
+    hidden: wildlife.sketch_all(time),
+    overlay,
+  }
 }

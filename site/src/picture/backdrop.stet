@@ -15,10 +15,10 @@ pub fn true_color(at: Vec2, time: F32, pixel: F32) -> Rgb {
 fn water(at: Vec2, time: F32) -> Rgb {
   swirl = noise(at * vec2(0.005, 0.011) + vec2(time * 0.04, 0))
   depth = at.y + (swirl - 0.5) * 90
-  tint = rgb(0.02, 0.36, 0.36)
-    .mix(rgb(0.004, 0.12, 0.3), smoothstep(0, 230, depth))
-    .mix(rgb(0.015, 0.035, 0.22), smoothstep(200, 480, depth))
-    .mix(rgb(0.07, 0.012, 0.16), smoothstep(450, 700, depth))
+  tint = rgb(0.01, 0.24, 0.26)
+    .mix(rgb(0.002, 0.07, 0.19), smoothstep(0, 230, depth))
+    .mix(rgb(0.01, 0.024, 0.16), smoothstep(200, 480, depth))
+    .mix(rgb(0.05, 0.01, 0.13), smoothstep(450, 700, depth))
     .mix(rgb(0.17, 0.01, 0.07), smoothstep(680, 920, depth))
   layers = 0.9 + smoothstep(-0.3, 0.3, sin(depth * 0.11)) * 0.16
   sunbeams =

@@ -1,0 +1,53 @@
+// The headlines, and the lettering on the chart.
+import shading { Vec2, vec2 }
+import ../sea/trench
+import ../sea/wonders { Wonder }
+import ./helm
+import ./world
+
+const headlines_shown = 3
+
+pub view Headlines() {
+  live found = wonders.found(world.sea.chart)
+
+  <section class="panel news" aria-label="News">
+    <h2>"{@found.size} of {Wonder.all.size} discoveries"</h2>
+    <ul aria-live="polite">
+      for wonder in @found[..min(@found.size, headlines_shown)] key wonder.name {
+        <li>
+          "{wonder.headline} "<small>"{trench.meters_deep(wonder.place()).with_commas()} m"</small>
+        </li>
+      }
+    </ul>
+    <p class="muted">
+      if @found.size < Wonder.all.size {
+        "Each ? hides another. Drop an instrument there, and link it to the buoy with loops that touch."
+      } else {
+        "That's all the news there is."
+      }
+    </p>
+  </section>
+}
+
+pub view Lettering() {
+  live unfound = Wonder.all.filter(wonder => wonder.found_at(world.sea.chart) is none)
+
+  <div class="lettering" aria-hidden="true">
+    for kilometers in 2..=10 by 2 {
+      y = helm.sight.to_window(vec2(0, F32(kilometers) * 1000 / trench.meters_per_unit)).y
+      <span class="depth" style.top="{y}px">"{kilometers} km"</span>
+    }
+    for wonder in @unfound key wonder.name {
+      <Label class="rumor" place={wonder.place()} text="?"/>
+    }
+    for craft in world.sea.fleet {
+      <Label class="name" place={craft.at + vec2(0, 52)} text={craft.name}/>
+    }
+  </div>
+}
+
+view Label(place: Vec2, text: Str, ...span) {
+  live at = helm.sight.to_window(place)
+
+  <span style.left="{@at.x}px" style.top="{@at.y}px" ...>{text}</span>
+}
