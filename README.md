@@ -8,6 +8,8 @@ and word of its delivery travels back down in gold, from carrier to carrier.
 - **Tap** the water to drop an instrument.
 - **Drag** to draw a loop, and the buoy launches a submersible to patrol it. A loop needn't reach
   the buoy, if it touches another that does.
+- **Tap a craft** to see its memory, follow one of its readings, or recall it to the buoy.
+- Chart the question marks. Each of eleven discoveries makes the news.
 - Zoom with the wheel or a pinch, and pan with two fingers, a Shift-drag or the arrow keys.
 
 It's written in Stet, and needs a browser with WebGPU.

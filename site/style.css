@@ -38,8 +38,24 @@ canvas { position: fixed; inset: 0; width: 100%; height: 100%; touch-action: non
 .news small { font: 0.7rem var(--font-sans); white-space: nowrap; color: #98a0ab; }
 @keyframes breaking { from { color: var(--gold); text-shadow: 0 0 14px var(--gold); } }
 
+.inspector { right: 0.6rem; bottom: 3.6rem; }
+.inspector li { display: flex; align-items: center; gap: 0.3rem; }
+.inspector li span { flex: 1; }
+.inspector li b { width: 1.2em; text-align: right; }
+.permit { width: 0.65em; height: 0.65em; border-radius: 50%; background: var(--glow); box-shadow: 0 0 7px var(--glow); }
+.retired .permit { background: none; box-shadow: 0 0 0 1px var(--gold); }
+.memory { display: grid; grid-template-columns: repeat(8, 1fr); gap: 3px; }
+.memory > * { height: 1.7rem; min-height: 0; min-width: 0; padding: 0; border-radius: 5px; background: var(--glow, #ffffff12); color: #08101a; text-align: center; }
+.glow-0 { --glow: #5cffb0; }
+.glow-1 { --glow: #4fdcff; }
+.glow-2 { --glow: #ff7ad9; }
+.glow-3 { --glow: #b8ff5c; }
+.glow-4 { --glow: #b49bff; }
+
 @media (max-width: 760px) {
   .panel { bottom: 0.4rem; width: calc(50vw - 0.6rem); padding: 0.5rem; font-size: 0.7rem; }
+  .inspector { right: 0.4rem; bottom: 4rem; }
+  .panel .muted { display: none; }
   .news { left: 0.4rem; }
   .news li:first-child { font-size: 0.95rem; }
   .news li + li { display: none; }

@@ -6,6 +6,7 @@ import extra/gestures
 import extra/zoomable/buttons
 import widgets/toasts
 import ./page/helm
+import ./page/inspector { Inspector }
 import ./page/lens
 import ./page/masthead { Masthead }
 import ./page/news { Headlines, Lettering }
@@ -49,6 +50,7 @@ view Page() {
     <Lettering/>
     <Masthead/>
     <Headlines/>
+    <Inspector/>
     <buttons.Buttons
       can_zoom_in={helm.sight.zoom < lens.most_zoom}
       can_zoom_out={helm.sight.zoom > 1}

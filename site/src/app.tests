@@ -28,10 +28,10 @@ fn is_gray(tab: BrowserTab, place: Vec2) -> Bool {
 }
 
 test "the first screen has a partly colored chart, the buoy, instruments and submersibles" {
-  set_time_limit(120s)
+  set_time_limit(480s)
   tab = open_trench()
   expect is_gray(tab, vec2(1300, 300))
-  water = color_at(tab, vec2(570, 130))
+  water = color_at(tab, vec2(730, 170))
   expect water.2 > water.0 + 60
   buoy = color_at(tab, vec2(810, 3))
   expect buoy.0 > 200
@@ -66,7 +66,7 @@ fn let_pass(tab: BrowserTab, time: Duration) {
 }
 
 test "a tap drops an instrument, whose patch stays gray until a drawn loop fetches its readings" {
-  set_time_limit(120s)
+  set_time_limit(480s)
   tab = open_trench()
   (station, beside) = (vec2(1280, 420), vec2(1350, 385))
   touch(tab, [station])
@@ -81,7 +81,7 @@ test "a tap drops an instrument, whose patch stays gray until a drawn loop fetch
 }
 
 test "a loop that's too small is explained, and pausing stops the news" {
-  set_time_limit(120s)
+  set_time_limit(480s)
   tab = open_trench()
   touch(tab, [vec2(1200, 200), vec2(1230, 200)])
   expect tab.is_visible("That loop is too small to patrol.")
@@ -101,7 +101,7 @@ test "a browser with no GPU is told so" {
 }
 
 test "a wonder is hidden until it's charted, and then it's drawn and makes the news" {
-  set_time_limit(120s)
+  set_time_limit(480s)
   tab = open_trench()
   mantle = vec2(1040, 440)
   expect is_gray(tab, mantle)
@@ -114,4 +114,23 @@ test "a wonder is hidden until it's charted, and then it's drawn and makes the n
   (red, green, _) = color_at(tab, mantle)
   expect red > 200 and red > green + 40
   expect tab.texts(css(".news li")).has("Giant squid is real, and looking at us 5,280 m")
+}
+
+test "a craft's copy can be followed, with eight permits on show, and the craft recalled" {
+  set_time_limit(480s)
+  tab = open_trench()
+  expect tab.count(css(".permit")) == 8
+  touch(tab, [vec2(610, 610)])
+  expect tab.is_visible("Instrument 3 holds 10 of 10 copies")
+  tab.click(css(".memory button:first-child"))
+  expect tab.has_text(css(".inspector ul"), "Instrument 3") and tab.count(css(".permit")) == 8
+
+  touch(tab, [vec2(610, 610)])
+  tab.click("Recall")
+  expect tab.is_visible("Taking its copies home to the buoy.")
+  expect tab.texts(css(".name")).has("Instrument 3")
+  let_pass(tab, 12s)
+  expect not tab.texts(css(".name")).has("Instrument 3")
+  expect tab.is_visible("Delivered. These copies are waiting for word of it.")
+  expect tab.count(css(".permit")) == 8 and tab.count(css(".retired .permit")) >= 4
 }

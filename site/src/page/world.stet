@@ -7,15 +7,17 @@ import ../picture/scene { Scene }
 import ../picture/sketch { Sketch }
 import ../picture/vessels
 import ../picture/wildlife
-import ../rules/carrier { CarrierId }
+import ../rules/carrier { CarrierId, ReadingId }
 import ../sea/expedition { Expedition }
 import ../sea/opening
 import ../sea/path
+import ../sea/tracking
 
 pub var sea = under_way()
 pub var speed = 1
 var motes = Plankton()
 pub var selected: CarrierId? = none
+pub var followed: ReadingId? = none
 
 // The first screen should already have some color, and readings on the move.
 fn under_way() -> Expedition {
@@ -25,6 +27,13 @@ fn under_way() -> Expedition {
 }
 
 pub fn set_speed(times: Int) { @speed = times }
+
+pub fn follow(id: ReadingId) {
+  @followed = id
+  @selected = none
+}
+
+pub fn recall(id: CarrierId) { @sea.recall(id) }
 
 pub fn craft_near(at: Vec2) -> CarrierId? {
   nearest = try @sea.fleet.min_by(craft => (craft.at - at).length())
@@ -57,13 +66,15 @@ pub fn advance(real_seconds: F32) {
   seconds = real_seconds * F32(@speed)
   events = @sea.advance(seconds)
   @motes.advance(@sea, events, seconds)
+  is_following = @followed is some(id) and @sea.network.readings.has(id)
+  if not is_following { @followed = tracking.worth_following(@sea) }
 }
 
 pub fn seen_by(camera: Camera2d, take overlay: Sketch) -> Scene {
   time = F32(@sea.time)
   if @selected is some(id) and @sea.craft(id) is not none { show_range(edit overlay, id) }
   vessels.sketch_all(edit overlay, @sea, time)
-  @motes.sketch(edit overlay, @sea, none, time)
+  @motes.sketch(edit overlay, @sea, @followed, time)
   Scene {
     camera,
     time,

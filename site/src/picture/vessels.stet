@@ -16,7 +16,10 @@ const hulls: [u32; _] = [0xffd23f, 0xff7f50, 0xf2efe4, 0x7fe0c3, 0xff9ec4, 0x9db
 const glows: [u32; _] = [0x5cffb0, 0x4fdcff, 0xff7ad9, 0xb8ff5c, 0xb49bff]
 
 // An instrument's readings all glow in the color of its lamp.
-pub fn glow_of(instrument: CarrierId) -> Rgb { srgb(glows[instrument.floor_mod(glows.size)]) }
+pub fn glow_of(instrument: CarrierId) -> Rgb { srgb(glows[glow_number(instrument)]) }
+
+// style.css has a class for each of these, in the same color.
+pub fn glow_number(instrument: CarrierId) -> Int { instrument.floor_mod(glows.size) }
 
 fn hull_of(submersible: CarrierId) -> Rgb { srgb(hulls[(submersible + 1).floor_mod(hulls.size)]) }
 

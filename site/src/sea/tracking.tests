@@ -1,0 +1,16 @@
+import shading { vec2 }
+import ./opening
+
+test "a reading that one submersible has picked up is shared four and four" {
+  var sea = Expedition()
+  expect worth_following(sea) is none
+  _ = sea.drop_instrument(vec2(700, 500))
+  _ = sea.launch(opening.oval(vec2(700, 500), vec2(50, 50), 0))
+  _ = sea.advance(60)
+  expect worth_following(sea) == 10
+  expect shares(sea, 1).map(share => "{share.name}: {share.permits}")
+    == ["Instrument 1: 4", "Minnow: 4"]
+  expect reading_status(sea, 1) == "Taken 54 s ago, and not yet delivered."
+  expect sea.fleet.map(craft => craft_status(sea, craft))
+    == ["Has never met the buoy.", "Met the buoy 59 s ago."]
+}
