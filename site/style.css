@@ -17,9 +17,9 @@ canvas { position: fixed; inset: 0; width: 100%; height: 100%; touch-action: non
 .controls { display: grid; justify-items: end; gap: 0.2rem; }
 .controls button { pointer-events: auto; }
 
-.lettering span { position: fixed; translate: -50% -50%; white-space: nowrap; pointer-events: none; user-select: none; }
+.lettering span { position: fixed; top: 0; left: 0; will-change: transform; translate: -50% -50%; white-space: nowrap; pointer-events: none; user-select: none; }
 .lettering .depth { left: 0.6rem; translate: 0 -50%; font-size: 0.75rem; color: #8d939c; }
-.name { font-size: 0.7rem; color: #dfe7f0b0; text-shadow: 0 0 3px black; }
+.name { font-size: 0.7rem; color: #eef3f9; text-shadow: 0 1px 2px black; }
 .rumor {
   width: 1.9rem; border: 1px dashed; border-radius: 50%; color: #a3a9b3;
   font: italic 1.1rem/1.75rem var(--font-heading); text-align: center;

@@ -128,9 +128,9 @@ test "a craft's copy can be followed, with eight permits on show, and the craft 
   touch(tab, [vec2(610, 610)])
   tab.click("Recall")
   expect tab.is_visible("Taking its copies home to the buoy.")
-  expect tab.texts(css(".name")).has("Instrument 3")
+  expect tab.texts(css(".name")).has("3")
   let_pass(tab, 12s)
-  expect not tab.texts(css(".name")).has("Instrument 3")
+  expect not tab.texts(css(".name")).has("3")
   expect tab.is_visible("Delivered. These copies are waiting for word of it.")
   expect tab.count(css(".permit")) == 8 and tab.count(css(".retired .permit")) >= 4
 }

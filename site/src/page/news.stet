@@ -23,7 +23,7 @@ pub view Headlines() {
       if @found.size < Wonder.all.size {
         "Each ? hides another. Drop an instrument there, and link it to the buoy with loops that touch."
       } else {
-        "That's all the news there is."
+        "Everything is found. Can you color in the rest?"
       }
     </p>
   </section>
@@ -41,7 +41,12 @@ pub view Lettering() {
       <Label class="rumor" place={wonder.place()} text="?"/>
     }
     for craft in world.sea.fleet {
-      <Label class="name" place={craft.at + vec2(0, 52)} text={craft.name}/>
+      // An instrument goes by its number alone, so as not to cover what it has found.
+      <Label
+        class="name"
+        place={craft.at + vec2(0, 30)}
+        text={craft.name.strip_prefix("Instrument ") else craft.name}
+      />
     }
   </div>
 }
@@ -49,5 +54,5 @@ pub view Lettering() {
 view Label(place: Vec2, text: Str, ...span) {
   live at = helm.sight.to_window(place)
 
-  <span style.left="{@at.x}px" style.top="{@at.y}px" ...>{text}</span>
+  <span style.transform="translate({@at.x}px, {@at.y}px)" ...>{text}</span>
 }

@@ -59,7 +59,7 @@ pub fn launch_along(stroke: [Vec2]) {
 }
 
 pub fn show_range(edit guides: Sketch, id: CarrierId) {
-  guides.ring(@sea.place_of(id), F32(carrier.range), rgb(0.15, 0.3, 0.35))
+  guides.ring(@sea.place_of(id), F32(carrier.range), rgb(0.05, 0.13, 0.16))
 }
 
 pub fn advance(real_seconds: F32) {

@@ -6,7 +6,7 @@ import ./trench
 // Those that have no y are on the floor.
 pub table Wonder | x: F32 | y: F32? | headline: Str {
   sardines       | 545    | 105     | "Sardines wheel in the last of the light"
-  whale          | 1060   | 205     | "Sperm whale passes, declines to comment"
+  whale          | 990    | 70      | "Sperm whale passes, declines to comment"
   siphonophore   | 190    | 95      | "One long animal proves to be thousands"
   jellies        | 1340   | 160     | "Jellyfish bloom off the east shelf"
   corals         | 365    | none    | "A garden grows without the sun"
