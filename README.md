@@ -25,20 +25,20 @@ These are **proved** of the `Network` in site/src/rules, which no other code can
 - A reading's permits, held or retired, always total eight. None is retired before it's delivered.
 - No carrier holds more copies than its memory has room for.
 - Apart from a new reading's eight, whatever permits a carrier gains, one in range of it has lost.
-- A trade hands over half of the giver's permits. A last permit is handed over just when the taker
-  has met the buoy more recently.
+- A trade hands half of the giver's permits to a submersible that has room and no copy. A last
+  permit goes to it just when it has met the buoy more recently, which only counts within range.
 - A carrier keeps each copy until it has word of the delivery, unless it hands the copy on whole.
 - Word starts only when a copy is within range of the buoy, and passes only between carriers that
   are in range of each other.
 
-These are **only tested**: that the Network is told where each craft really is; that it notes when
-a carrier meets the buoy; that meetings are held, and readings do get through; that craft stay in
-the water; the chart; and what the page draws and says.
+These are **only tested**: that the Network is told where each craft really is; that meetings are
+held, so that readings do get through; that craft stay in the water; the chart; and what the page
+draws and says. Of the discoveries' pictures, only the squid's is tested.
 
 ## Where the brief was silent
 
 - Only a submersible takes copies, and only of readings that it doesn't hold. In a tie, a last
-  permit stays where it is. Being launched counts as meeting the buoy.
+  permit stays where it is. Being launched counts as meeting the buoy, and so does sinking past it.
 - An instrument has room for 10 copies, and a submersible for 24. Nothing is ever pushed out, so a
   full instrument waits, and a submersible that's cut off stays full until it's met or recalled.
 - Range is 960 m, and rock doesn't block it. An instrument reads the patches within 1,800 m, over
@@ -52,4 +52,4 @@ controls. Start with rules/network.stet and sea/expedition.stet.
 
 The page uses Stet's look, icons, toasts, gestures and zoom buttons. It leaves out the `Zoomable`
 frame, where a drag pans instead of drawing, and widgets/shortcuts, since its only keys are those
-of extra/gestures.
+of extra/gestures. The few rows of permits are a diagram, so they don't use extra/data_table.

@@ -65,3 +65,12 @@ pub spec fn word_starts_at_the_buoy(before: Network, after: Network) -> Bool {
     }
   }
 }
+
+// A carrier's date for its last meeting with the buoy is only ever set to now, beside the buoy.
+pub spec fn buoy_meetings_are_real(before: Network, after: Network) -> Bool {
+  after.now >= before.now and every who, carrier in after.carriers {
+    if carrier.met_buoy_at != (before.carriers.get(who)?.met_buoy_at else 0) {
+      carrier.met_buoy_at == before.now and are_near(carrier, before.carriers[buoy])
+    }
+  }
+}

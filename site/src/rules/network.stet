@@ -41,6 +41,7 @@ pub type Network {
   claim every method { laws.copies_wait_for_word(old self, self) }
   claim every method { laws.word_travels_by_meeting(old self, self) }
   claim every method { laws.word_starts_at_the_buoy(old self, self) }
+  claim every method { laws.buoy_meetings_are_real(old self, self) }
 
 pub fn Network.new(buoy_at: Spot) -> Network {
   var carriers = Map<CarrierId, Carrier>()
@@ -140,6 +141,10 @@ pub fn Network.tell(edit self, teller: CarrierId, listener: CarrierId) -> Bool {
   require @carriers.has(teller) and @carriers.has(listener)
   claim if old @are_in_range(teller, listener) {
     @carriers[listener].heard >= @carriers[teller].heard
+  }
+
+  claim if teller == buoy and old @are_in_range(teller, listener) {
+    @carriers[listener].met_buoy_at == @now
   }
 
   if not @are_in_range(teller, listener) { return false }
