@@ -1,11 +1,24 @@
 import shading { Vec2, vec2 }
 import test_tabs { BrowserTab, css, open_blank_tab, wait }
 import ./page/lens
+import ./picture/plankton { Plankton }
+import ./sea/expedition { Expedition }
 import ./sea/opening
 
 with test_tabs
 
 const test_lens = lens.Lens { window: vec2(960, 600) }
+
+const third_instrument = 3
+const minnow = 5
+const limpet = 7
+
+// The opening is always the same, so a twin of the page's expedition says where to look.
+fn twin() -> Expedition {
+  var sea = opening.fleet()
+  _ = sea.advance(100)
+  sea
+}
 
 fn open_trench() -> BrowserTab {
   tab = open_blank_tab()
@@ -38,9 +51,7 @@ test "the first screen has a partly colored chart, the buoy, instruments and sub
   lamp = color_at(tab, vec2(610, 610))
   expect lamp.1 > 240 and lamp.2 < 170
 
-  var sea = opening.fleet()
-  _ = sea.advance(100)
-  hull = color_at(tab, sea.place_of(5))
+  hull = color_at(tab, twin().place_of(minnow))
   expect hull.0 > 240 and hull.1 > 190 and hull.2 < 130
 }
 
@@ -133,4 +144,49 @@ test "a craft's copy can be followed, with eight permits on show, and the craft 
   expect not tab.texts(css(".name")).has("3")
   expect tab.is_visible("Delivered. These copies are waiting for word of it.")
   expect tab.count(css(".permit")) == 8 and tab.count(css(".retired .permit")) >= 4
+}
+
+test "copies glow around their carrier, loops are dotted, and the totals are right" {
+  set_time_limit(480s)
+  tab = open_trench()
+  sea = twin()
+  var motes = Plankton()
+  motes.advance(sea, [], 0)
+  for reading, _ in sea.network.carriers[third_instrument].copies {
+    at = motes.place_of(third_instrument, reading, sea)
+    expect 20 < (at - vec2(610, 610)).length() < 50
+    expect color_at(tab, at).1 > 140
+  }
+
+  :patrol(patrol) = sea.fleet[limpet - 1].job else panic("Limpet is a submersible")
+  expect patrol.points[30..36].all(dot => color_at(tab, dot).0 > 60)
+  expect tab.texts(css(".totals")) == ["18% charted · 76 delivered · 29 on the way"]
+}
+
+test "word of a delivery flashes gold where it's heard" {
+  set_time_limit(480s)
+  var sea = twin(), delay = 0ms
+  while not sea.advance(0.125).any(event => event is :told(_, listener) and listener == limpet) {
+    delay += 125ms
+  }
+
+  tab = open_trench()
+  let_pass(tab, delay + 125ms)
+  (red, _, blue) = color_at(tab, sea.place_of(limpet))
+  expect red > 180 and red > blue + 40
+}
+
+test "a loop shows while it's being drawn, and the expedition outlives its GPU" {
+  set_time_limit(480s)
+  tab = open_trench()
+  point_at(tab, vec2(1200, 80))
+  tab.pointer_down()
+  point_at(tab, vec2(1500, 80))
+  wait(50ms)
+  expect color_at(tab, vec2(1400, 80)).0 > 180
+  tab.pointer_up()
+
+  tab.lose_gpu(missing_for: 5s)
+  let_pass(tab, 7s)
+  expect is_gray(tab, vec2(1300, 300)) and tab.texts(css(".name")).has("Sprat")
 }
