@@ -35,7 +35,7 @@ pub fn soak(paper: Rgb, color: Rgb, ink: Rgba, at: Vec2) -> Rgb {
     gray((color.r + color.g + color.b) / 4).mix(color, mix(0.55, 1, ink.g / max(ink.r, 0.001)))
   tide_line = smoothstep(0.42, 0.25, wetness) * 0.6
   paper.mix(
-    faded * (1 + tide_line + ink.b * 2.5) + rgb(0.01, 0.05, 0.05) * ink.b,
+    faded * (1 + tide_line + min(ink.b, 1) * 1.5) + rgb(0.01, 0.05, 0.05) * ink.b,
     smoothstep(0.2, 0.27, wetness),
   )
 }

@@ -47,7 +47,7 @@ pub fn Craft.swim(edit self, seconds: F32) {
   @at = next
 }
 
-// No two submersibles cruise at the same speed, so two whose loops touch will meet sooner or later.
+// Submersibles cruise at different speeds, so that two whose loops touch tend to meet in time.
 fn Craft.full_speed(self) -> F32 {
   if @stage == :working { 52 + random(@id) * 22 } else { transit_speed }
 }
