@@ -41,6 +41,22 @@ pub spec fn copies_wait_for_word(before: Network, after: Network) -> Bool {
   }
 }
 
+// Nor does it give up a single permit without word, unless one in range gains it and none is
+// retired. A permit that's been retired stays so.
+pub spec fn permits_wait_for_word(before: Network, after: Network) -> Bool {
+  every id, reading in before.readings {
+    retired = after.readings.get(id)?.retired else 8
+    retired >= reading.retired and every who, carrier in before.carriers {
+      lost = held(before, who, id) - held(after, who, id)
+      if lost > 0 and not has_word(carrier, reading) {
+        retired == reading.retired and any other, taker in before.carriers {
+          are_near(carrier, taker) and held(after, other, id) - held(before, other, id) == lost
+        }
+      }
+    }
+  }
+}
+
 // Apart from the buoy, a carrier only learns what one within range of it knew already. It never
 // forgets, and a newcomer knows nothing.
 pub spec fn word_travels_by_meeting(before: Network, after: Network) -> Bool {

@@ -39,6 +39,7 @@ pub type Network {
   claim every _, reading in @readings { reading.delivery is not none or reading.retired == 0 }
   claim every method { laws.trades_are_in_range(old self, self) }
   claim every method { laws.copies_wait_for_word(old self, self) }
+  claim every method { laws.permits_wait_for_word(old self, self) }
   claim every method { laws.word_travels_by_meeting(old self, self) }
   claim every method { laws.word_starts_at_the_buoy(old self, self) }
   claim every method { laws.buoy_meetings_are_real(old self, self) }
