@@ -38,7 +38,16 @@ pub data Carrier {
 
 pub fn Carrier.permits(self, reading: ReadingId) -> Int { @copies.get(reading) else 0 }
 
-pub fn Carrier.has_room(self) -> Bool { @copies.size < @kind.memory }
+pub fn Carrier.has_room(self) -> Bool {
+  claim result
+    == (@copies.size < match @kind {
+      :buoy => 0
+      :instrument => 10
+      :submersible => 24
+    })
+
+  @copies.size < @kind.memory
+}
 
 // How many of its permits for a reading this carrier would hand to another. Only a submersible
 // takes any, since an instrument keeps its memory for its own readings.

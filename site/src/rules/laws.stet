@@ -3,7 +3,7 @@
 import ./carrier { Carrier, CarrierId, ReadingId }
 import ./network { Network, Reading, buoy }
 
-spec fn are_near(a: Carrier, b: Carrier) -> Bool {
+pub spec fn are_near(a: Carrier, b: Carrier) -> Bool {
   (a.at.x - b.at.x) * (a.at.x - b.at.x) + (a.at.y - b.at.y) * (a.at.y - b.at.y) <= 80 * 80
 }
 
@@ -12,7 +12,7 @@ spec fn held(network: Network, who: CarrierId, id: ReadingId) -> Int {
   carrier.copies.get(id) else 0
 }
 
-spec fn has_word(carrier: Carrier, reading: Reading) -> Bool {
+pub spec fn has_word(carrier: Carrier, reading: Reading) -> Bool {
   reading.delivery is some(number) and number <= carrier.heard
 }
 
@@ -24,6 +24,42 @@ pub spec fn trades_are_in_range(before: Network, after: Network) -> Bool {
       gained <= 0 or any other, giver in before.carriers {
         are_near(giver, taker) and held(before, other, id) - held(after, other, id) == gained
       }
+    }
+  }
+}
+
+// Permits only change hands between two carriers that are in range. The taker is a submersible with
+// no copy, and gets half of them, or a last one if it has met the buoy more recently.
+pub spec fn trades_divide_permits(before: Network, after: Network) -> Bool {
+  every id, _ in before.readings {
+    every who, taker in after.carriers {
+      if held(after, who, id) > held(before, who, id) {
+        held(before, who, id) == 0
+          and taker.kind == :submersible
+          and any other, giver in before.carriers {
+            had = held(before, other, id)
+            share = if had == 1 and taker.met_buoy_at > giver.met_buoy_at { 1 } else { had / 2 }
+            are_near(giver, taker)
+              and held(after, who, id) == share
+              and held(after, other, id) == had - share
+              and every third, _ in before.carriers {
+                third == who or third == other or held(after, third, id) == held(before, third, id)
+              }
+          }
+      }
+    }
+  }
+}
+
+// A reading starts with all eight permits at its source, and what it says never changes.
+pub spec fn readings_start_whole(before: Network, after: Network) -> Bool {
+  every id, reading in after.readings {
+    if before.readings.get(id) is some(earlier) {
+      reading.patch == earlier.patch
+        and reading.source == earlier.source
+        and reading.taken_at == earlier.taken_at
+    } else {
+      held(after, reading.source, id) == 8 and reading.taken_at == before.now
     }
   }
 }
@@ -82,11 +118,36 @@ pub spec fn word_starts_at_the_buoy(before: Network, after: Network) -> Bool {
   }
 }
 
+// The buoy's log grows by one for each delivery, and never otherwise.
+pub spec fn the_log_counts_deliveries(before: Network, after: Network) -> Bool {
+  (logged, now_logged) = (before.carriers[buoy].heard, after.carriers[buoy].heard)
+  if now_logged == logged {
+    every id, _ in before.readings { not is_delivered_between(before, after, id) }
+  } else {
+    now_logged == logged + 1 and any id, _ in before.readings {
+      after.readings.get(id)?.delivery == now_logged and every other, _ in before.readings {
+        is_delivered_between(before, after, other) == (other == id)
+      }
+    }
+  }
+}
+
+spec fn is_delivered_between(before: Network, after: Network, id: ReadingId) -> Bool {
+  before.readings.get(id)?.delivery is none and after.readings.get(id)?.delivery is not none
+}
+
 // A carrier's date for its last meeting with the buoy is only ever set to now, beside the buoy.
 pub spec fn buoy_meetings_are_real(before: Network, after: Network) -> Bool {
   after.now >= before.now and every who, carrier in after.carriers {
     if carrier.met_buoy_at != (before.carriers.get(who)?.met_buoy_at else 0) {
       carrier.met_buoy_at == before.now and are_near(carrier, before.carriers[buoy])
     }
+  }
+}
+
+// A carrier can't get more memory by turning into another kind.
+pub spec fn kinds_are_fixed(before: Network, after: Network) -> Bool {
+  every who, carrier in after.carriers {
+    if before.carriers.get(who) is some(earlier) { carrier.kind == earlier.kind }
   }
 }

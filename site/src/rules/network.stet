@@ -23,7 +23,7 @@ pub type Network {
 }
   // A reading's permits, held or retired, always total eight.
   claim every id, reading in @readings {
-    @carriers.values().sum(carrier => carrier.permits(id)) + reading.retired == 8
+    @carriers.values().sum(carrier => carrier.copies.get(id) else 0) + reading.retired == 8
   }
   // No carrier exceeds its memory, or holds a copy that isn't counted above.
   claim every _, carrier in @carriers { carrier.copies.size <= carrier.kind.memory }
@@ -38,11 +38,15 @@ pub type Network {
   // No reading is ever lost: until it's delivered, all eight of its permits are still held.
   claim every _, reading in @readings { reading.delivery is not none or reading.retired == 0 }
   claim every method { laws.trades_are_in_range(old self, self) }
+  claim every method { laws.trades_divide_permits(old self, self) }
+  claim every method { laws.readings_start_whole(old self, self) }
   claim every method { laws.copies_wait_for_word(old self, self) }
   claim every method { laws.permits_wait_for_word(old self, self) }
   claim every method { laws.word_travels_by_meeting(old self, self) }
   claim every method { laws.word_starts_at_the_buoy(old self, self) }
+  claim every method { laws.the_log_counts_deliveries(old self, self) }
   claim every method { laws.buoy_meetings_are_real(old self, self) }
+  claim every method { laws.kinds_are_fixed(old self, self) }
 
 pub fn Network.new(buoy_at: Spot) -> Network {
   var carriers = Map<CarrierId, Carrier>()
@@ -51,6 +55,8 @@ pub fn Network.new(buoy_at: Spot) -> Network {
 }
 
 pub fn Network.are_in_range(self, a: CarrierId, b: CarrierId) -> Bool {
+  claim result == (a != b and laws.are_near(@carriers[a], @carriers[b]))
+
   a != b and @carriers[a].at.reaches(@carriers[b].at)
 }
 
@@ -78,6 +84,10 @@ pub fn Network.record(edit self, source: CarrierId, patch: Int) -> ReadingId? {
   claim (result is not none) == (old @carriers[source]).has_room()
   claim if result is some(id) {
     @carriers[source].permits(id) == 8 and not (old @readings).has(id)
+  }
+
+  claim if result is some(id) {
+    @readings[id].patch == patch and @readings[id].source == source
   }
 
   if not @carriers[source].has_room() { return none }
@@ -156,6 +166,9 @@ pub fn Network.tell(edit self, teller: CarrierId, listener: CarrierId) -> Bool {
 }
 
 pub fn Network.has_word(self, holder: CarrierId, id: ReadingId) -> Bool {
+  require @carriers.has(holder) and @readings.has(id)
+  claim result == laws.has_word(@carriers[holder], @readings[id])
+
   @readings[id].delivery is some(number) and number <= @carriers[holder].heard
 }
 
