@@ -20,14 +20,20 @@ pub fn Path.at(self, distance: F32) -> Vec2 {
   @points[index].mix(@points[index + 1], steps - F32(index))
 }
 
-// A straight course, which rises over any rock that's in the way.
-pub fn between(from: Vec2, to: Vec2) -> Path { afloat([from, to]) }
+// A straight course, which rises over any rock that's in the way. Its ends stay where they are,
+// even if they're close to the rock, or a craft would jump as it changed course.
+pub fn between(from: Vec2, to: Vec2) -> Path {
+  var corners = afloat([from, to])
+  corners.insert(0, from)
+  corners.push(to)
+  Path { points: evenly_spaced(corners) }
+}
 
 // Closes a hand-drawn stroke, and rounds its corners.
 pub fn loop_along(stroke: [Vec2]) -> Path? {
   var closed = stroke.map(trench.in_open_water)
   closed.push(trench.in_open_water(try stroke.first()))
-  var points = afloat(closed).points
+  var points = evenly_spaced(afloat(closed))
   for _ in 0..12 { points = rounded(points) }
 
   points.push(copy points[0])
@@ -35,9 +41,7 @@ pub fn loop_along(stroke: [Vec2]) -> Path? {
   if patrol.length() < shortest_loop { none } else { patrol }
 }
 
-fn afloat(corners: [Vec2]) -> Path {
-  Path { points: evenly_spaced(evenly_spaced(corners).map(trench.in_open_water)) }
-}
+fn afloat(corners: [Vec2]) -> List<Vec2> { evenly_spaced(corners).map(trench.in_open_water) }
 
 // Each point of a ring moves to the middle of itself and its neighbors.
 fn rounded(ring: [Vec2]) -> List<Vec2> {
