@@ -5,6 +5,10 @@ pub const allowance = 8
 // How far a carrier's voice reaches, in the units of a Spot.
 pub const range = 80
 
+// The farthest that a carrier may move on one beat. A craft covers 15 in a beat at top speed, but
+// an uneven frame can make a beat nearly twice as long, and a Spot is rounded.
+pub const stride = 32
+
 pub type CarrierId = Int
 pub type ReadingId = Int
 
@@ -20,20 +24,21 @@ pub table Kind | memory: Int {
 
 pub data Spot { x: Int, y: Int }
 
-pub fn Spot.reaches(self, other: Spot) -> Bool {
+pub fn Spot.is_within(self, distance: Int, other: Spot) -> Bool {
   (across, down) = (@x - other.x, @y - other.y)
-  across * across + down * down <= range * range
+  across * across + down * down <= distance * distance
 }
 
 // The buoy numbers its deliveries from 1, and carriers always pass on all that they've heard. So
 // one number says what a carrier knows: it has word of every delivery up to `heard`.
-// `met_buoy_at` is a beat of the network's clock, or 0 for never.
+// `met_buoy_at` and `moved_at` are beats of the network's clock, or 0 for never.
 pub data Carrier {
   kind: Kind,
   at: Spot,
   copies: Map<ReadingId, Permits> = Map(),
   heard: Int = 0,
   met_buoy_at: Int = 0,
+  moved_at: Int = 0,
 }
 
 pub fn Carrier.permits(self, reading: ReadingId) -> Int { @copies.get(reading) else 0 }

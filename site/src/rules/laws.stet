@@ -145,6 +145,18 @@ pub spec fn buoy_meetings_are_real(before: Network, after: Network) -> Bool {
   }
 }
 
+// A carrier moves at most once on each beat, and then no more than 384 m. The buoy never moves.
+pub spec fn carriers_never_jump(before: Network, after: Network) -> Bool {
+  every who, carrier in after.carriers {
+    if before.carriers.get(who) is some(earlier) {
+      (across, down) = (carrier.at.x - earlier.at.x, carrier.at.y - earlier.at.y)
+      has_stayed = across == 0 and down == 0 and carrier.moved_at == earlier.moved_at
+      is_first_move = earlier.moved_at < before.now and carrier.moved_at == before.now
+      has_stayed or (who != buoy and is_first_move and across * across + down * down <= 32 * 32)
+    }
+  }
+}
+
 // A carrier can't get more memory by turning into another kind.
 pub spec fn kinds_are_fixed(before: Network, after: Network) -> Bool {
   every who, carrier in after.carriers {

@@ -1,6 +1,6 @@
 // Who holds which readings, and who has heard of their delivery. Other modules can only change a
 // Network through these methods, so its claims hold whatever the rest of the world does.
-import ./carrier { Carrier, CarrierId, Kind, ReadingId, Spot, allowance }
+import ./carrier { Carrier, CarrierId, Kind, ReadingId, Spot, allowance, range, stride }
 import ./laws
 
 pub const buoy: CarrierId = 0
@@ -46,6 +46,7 @@ pub type Network {
   claim every method { laws.word_starts_at_the_buoy(old self, self) }
   claim every method { laws.the_log_counts_deliveries(old self, self) }
   claim every method { laws.buoy_meetings_are_real(old self, self) }
+  claim every method { laws.carriers_never_jump(old self, self) }
   claim every method { laws.kinds_are_fixed(old self, self) }
 
 pub fn Network.new(buoy_at: Spot) -> Network {
@@ -57,7 +58,7 @@ pub fn Network.new(buoy_at: Spot) -> Network {
 pub fn Network.are_in_range(self, a: CarrierId, b: CarrierId) -> Bool {
   claim result == (a != b and laws.are_near(@carriers[a], @carriers[b]))
 
-  a != b and @carriers[a].at.reaches(@carriers[b].at)
+  a != b and @carriers[a].at.is_within(range, @carriers[b].at)
 }
 
 pub fn Network.tick(edit self) { @now += 1 }
@@ -76,7 +77,15 @@ pub fn Network.leave(edit self, id: CarrierId) -> Bool {
   true
 }
 
-pub fn Network.move(edit self, id: CarrierId, to: Spot) { @carriers[id].at = to }
+// Copies and word go wherever their carrier does, so a jump is a bug, and it panics here.
+pub fn Network.move(edit self, id: CarrierId, to: Spot) {
+  require id != buoy and @carriers.has(id)
+  require @carriers[id].moved_at < @now and @carriers[id].at.is_within(stride, to)
+  claim @carriers[id].at == to
+
+  @carriers[id].at = to
+  @carriers[id].moved_at = @now
+}
 
 // Takes a new reading, unless the carrier's memory is full.
 pub fn Network.record(edit self, source: CarrierId, patch: Int) -> ReadingId? {

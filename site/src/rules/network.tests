@@ -8,6 +8,18 @@ fn one_reading() -> (Network, CarrierId, ReadingId) {
   (network, instrument, reading)
 }
 
+// Takes as many beats as the journey needs, and meets nobody on the way.
+pub fn travel(edit network: Network, id: CarrierId, to: Spot) {
+  while network.carriers[id].at != to {
+    at = network.carriers[id].at
+    network.tick()
+    network.move(id, Spot {
+      x: to.x.clamp(at.x - 15, at.x + 15),
+      y: to.y.clamp(at.y - 15, at.y + 15),
+    })
+  }
+}
+
 test "eight permits are halved down to one, which stays put in a tie" {
   var (network, instrument, reading) = one_reading()
   for expected in [4, 2, 1, 0] {
@@ -22,7 +34,7 @@ test "range is a circle that includes its edge" {
   var (network, instrument, reading) = one_reading()
   sub = network.join(:submersible, Spot { x: 49, y: 564 })
   expect network.hand_over(instrument, sub, reading) == 0
-  network.move(sub, Spot { x: 48, y: 564 })
+  travel(edit network, sub, Spot { x: 48, y: 564 })
   expect network.hand_over(instrument, sub, reading) == 4
 }
 
@@ -52,8 +64,7 @@ test "an instrument fills up at 10 copies, and a submersible at 24" {
 }
 
 fn visit_buoy(edit network: Network, sub: CarrierId) {
-  network.tick()
-  network.move(sub, Spot { x: 0, y: 10 })
+  travel(edit network, sub, Spot { x: 0, y: 10 })
   for id in network.carriers[sub].copies.keys() { _ = network.deliver(sub, id) }
   _ = network.tell(buoy, sub)
 }
@@ -64,7 +75,7 @@ test "a last permit goes to whichever has met the buoy more recently, and not ba
   (earlier, later) = (subs[2], subs[3])
   for sub in [earlier, later] {
     visit_buoy(edit network, sub)
-    network.move(sub, deep)
+    travel(edit network, sub, deep)
   }
 
   for sub in subs[..3] { _ = network.hand_over(instrument, sub, reading) }
@@ -87,7 +98,7 @@ test "an instrument keeps a delivered reading until word is carried down to it" 
   network.forget(reading)
   expect network.readings[reading].retired == 4
 
-  network.move(sub, deep)
+  travel(edit network, sub, deep)
   expect network.tell(sub, instrument)
   expect network.carriers[instrument].met_buoy_at == 0
   expect network.discard(instrument, reading)

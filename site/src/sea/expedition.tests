@@ -34,6 +34,27 @@ test "a recalled craft delivers what it holds before it leaves" {
   expect sea.chart.entries.size == 10
 }
 
+test "copies that are recalled from 10 km down take over six seconds to reach the buoy" {
+  var sea = Expedition()
+  id = sea.drop_instrument(vec2(830, 850)) else panic("none were out")
+  _ = sea.advance(30)
+  logged = sea.network.carriers[buoy].heard
+  sea.recall(id)
+  _ = sea.advance(6)
+  expect sea.network.carriers[buoy].heard == logged
+  _ = sea.advance(1)
+  expect sea.network.carriers[buoy].heard > logged
+}
+
+// The first step stops just short of a beat, so that beat covers nearly two beats' time.
+test "the Network lets a craft at top speed through the longest beat that there can be" {
+  var sea = Expedition()
+  id = sea.drop_instrument(vec2(830, 850)) else panic("none were out")
+  _ = sea.advance(0.124)
+  _ = sea.advance(0.125)
+  expect sea.network.carriers[id].at == Spot { x: 830, y: 52 }
+}
+
 test "there are 16 instruments and 12 submersibles" {
   var sea = Expedition()
   for _ in 0..20 {

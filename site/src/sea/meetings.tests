@@ -1,4 +1,5 @@
 import ../rules/carrier { Spot }
+import ../rules/network { travel }
 
 fn beat(edit network: Network) -> List<Event> {
   var events = List<Event>()
@@ -17,17 +18,17 @@ test "a reading is relayed up, and word of it is relayed back down" {
 
   expect beat(edit network) == [:handed(instrument, lower, id)]
   expect beat(edit network) == []
-  network.move(lower, middle)
+  travel(edit network, lower, middle)
   expect beat(edit network) == [:handed(lower, upper, id)]
-  network.move(upper, top)
+  travel(edit network, upper, top)
   expect beat(edit network) == [:delivered(upper, id, 7)]
   expect beat(edit network) == [:told(buoy, upper), :discarded(upper, id)]
   expect beat(edit network) == []
   expect network.readings[id].retired == 2
 
-  network.move(upper, middle)
+  travel(edit network, upper, middle)
   expect beat(edit network) == [:told(upper, lower), :discarded(lower, id)]
-  network.move(lower, bottom)
+  travel(edit network, lower, bottom)
   expect beat(edit network) == [:told(lower, instrument), :discarded(instrument, id)]
   expect network.readings.size == 0
 }
