@@ -1,0 +1,217 @@
+// The Network's proofs end at its methods. Here an observer watches whole expeditions from outside,
+// and keeps its own books from the events and from where the craft are seen. It uses none of the
+// Network's helpers, and lists what each carrier has heard, where the Network keeps one number.
+import shading { Vec2, vec2 }
+import ../rules/carrier { CarrierId, ReadingId, Spot }
+import ../rules/network { buoy }
+import ./expedition { Expedition }
+import ./meetings { Event }
+import ./opening
+import ./trench
+import ./chart
+
+data Entry {
+  at: Vec2,
+  memory: Int,
+  permits: Map<ReadingId, Int> = Map(),
+  word: Set<ReadingId> = Set(),
+  met_buoy_at: Int = 0,
+}
+
+type Logbook {
+  sea: Expedition = Expedition(),
+  beat: Int = 1,
+  carriers: Map<CarrierId, Entry> = Map(),
+  patches: Map<ReadingId, Int> = Map(),
+  charted: Set<Int> = Set(),
+}
+
+fn Logbook.new() -> Logbook {
+  var book = Logbook {}
+  book.carriers[buoy] = Entry { at: vec2(800, 34), memory: 0 }
+  book
+}
+
+fn Logbook.drop(edit self, station: Vec2) {
+  id = @sea.drop_instrument(station) else return
+  @carriers[id] = Entry { at: @sea.place_of(id), memory: 10 }
+  expect @carriers[id].at.y == 22
+}
+
+fn Logbook.launch(edit self, center: Vec2) {
+  id = @sea.launch(opening.oval(center, vec2(200, 90), 0)) else return
+  @carriers[id] = Entry { at: @carriers[buoy].at, memory: 24 }
+}
+
+fn rounded(at: Vec2) -> Vec2 { vec2(at.x.round(), at.y.round()) }
+
+fn Logbook.are_near(self, a: CarrierId, b: CarrierId) -> Bool {
+  a != b and (rounded(@carriers[a].at) - rounded(@carriers[b].at)).length_squared() <= 80 * 80
+}
+
+// The permits that the rules would have one carrier hand to another.
+fn Logbook.share(self, giver: CarrierId, taker: CarrierId, id: ReadingId) -> Int {
+  (from, to) = (@carriers[giver], @carriers[taker])
+  can_take = to.memory == 24 and to.permits.size < 24 and not to.permits.has(id)
+  if not can_take or from.word.has(id) { return 0 }
+  if from.permits[id] > 1 { return from.permits[id] / 2 }
+  if to.met_buoy_at > from.met_buoy_at { 1 } else { 0 }
+}
+
+fn Logbook.watch(edit self, seconds: Int) {
+  for _ in 0..seconds * 8 {
+    events = @sea.advance(0.125)
+    @beat += 1
+    @take_bearings()
+    before = copy @carriers
+    for event in events { @enter(event) }
+    @expect_no_missed_meeting(before, events)
+    @strike_off_those_hauled_out()
+    @expect_same_books()
+  }
+}
+
+fn Logbook.take_bearings(edit self) {
+  for id in @carriers.keys() {
+    at = @sea.place_of(id)
+    expect (at - @carriers[id].at).length() <= 15.01 and trench.is_water(at)
+    @carriers[id].at = at
+    if @are_near(id, buoy) { @carriers[id].met_buoy_at = @beat }
+  }
+}
+
+fn Logbook.enter(edit self, event: Event) {
+  match event {
+    :recorded(source, id, patch) => {
+      expect @carriers[source].memory == 10 and not @patches.has(id)
+      expect (chart.patches[patch] - @carriers[source].at).length() <= 150.01
+      @patches[id] = patch
+      @carriers[source].permits[id] = 8
+    }
+    :handed(giver, taker, id) => {
+      given = @share(giver, taker, id)
+      expect given > 0 and @are_near(giver, taker)
+      @carriers[taker].permits[id] = given
+      @carriers[giver].permits[id] -= given
+      @carriers[giver].permits.retain((_, permits) => permits > 0)
+    }
+    :delivered(courier, id, patch) => {
+      expect @are_near(courier, buoy) and @carriers[courier].permits.has(id)
+      expect patch == @patches[id] and not @carriers[buoy].word.has(id)
+      @carriers[buoy].word.add(id)
+      @charted.add(patch)
+    }
+    :told(teller, listener) => {
+      expect @are_near(teller, listener)
+      for id in copy @carriers[teller].word { @carriers[listener].word.add(id) }
+    }
+    :discarded(holder, id) => {
+      expect @carriers[holder].word.has(id)
+      expect @carriers[holder].permits.swap_remove(id) is not none
+    }
+  }
+}
+
+// Two carriers in range share all their word, and only sit idle if there's nothing to pass on.
+fn Logbook.expect_no_missed_meeting(self, before: Map<CarrierId, Entry>, events: [Event]) {
+  busy = Set.of(events.flat_map(those_at_work))
+  for a, giver in @carriers {
+    for b, taker in @carriers {
+      if not @are_near(a, b) { continue }
+      for id in before[a].word { expect taker.word.has(id) }
+      if busy.has(a) or busy.has(b) { continue }
+      for id, _ in giver.permits {
+        expect @share(a, b, id) == 0 and not giver.word.has(id)
+
+        // Another courier may have delivered it on this beat.
+        if b == buoy { expect taker.word.has(id) }
+      }
+    }
+  }
+}
+
+fn those_at_work(event: Event) -> List<CarrierId> {
+  match event {
+    :handed(giver, taker, _) => [giver, taker]
+    :delivered(holder, _, _) | :discarded(holder, _) => [holder]
+    else => []
+  }
+}
+
+fn Logbook.strike_off_those_hauled_out(edit self) {
+  for id in @carriers.keys() {
+    if id != buoy and @sea.craft(id) is none {
+      expect @carriers[id].permits.is_empty()
+      _ = @carriers.swap_remove(id)
+    }
+  }
+}
+
+fn Logbook.expect_same_books(self) {
+  network = @sea.network
+  expect network.now == @beat and network.carriers.size == @carriers.size
+  expect network.carriers[buoy].heard == @carriers[buoy].word.size
+  expect Set.of(@sea.chart.entries.keys()) == @charted
+  var in_the_water = Set<ReadingId>()
+  for id, entry in @carriers {
+    carrier = network.carriers[id]
+    expect vec2(F32(carrier.at.x), F32(carrier.at.y)) == rounded(entry.at)
+    expect carrier.copies.size == entry.permits.size <= entry.memory
+    expect carrier.heard == entry.word.size and carrier.met_buoy_at == entry.met_buoy_at
+    for reading, permits in entry.permits {
+      expect carrier.copies.get(reading) == permits
+      in_the_water.add(reading)
+    }
+  }
+
+  expect Set.of(network.readings.keys()) == in_the_water
+}
+
+// Once everyone has come home, no reading that was ever taken is missing.
+fn Logbook.expect_all_delivered_on_recall(edit self) {
+  for id in @carriers.keys() { @sea.recall(id) }
+  @watch(45)
+  expect @sea.fleet.is_empty()
+  expect Set.of(@patches.keys()) == @carriers[buoy].word
+}
+
+type Order = drop(u8, u8) | launch(u8, u8) | recall(u8) | wait
+
+test "whatever the orders, an observer's books agree, and every reading comes home" (
+  orders: [Order; 12],
+) {
+  set_time_limit(120s)
+  var book = Logbook()
+  book.drop(vec2(700, 250))
+  book.launch(vec2(800, 150))
+  for order in orders {
+    match order {
+      :drop(x, y) => book.drop(vec2(F32(x) * 7, F32(y) * 4))
+      :launch(x, y) => book.launch(vec2(F32(x) * 6, F32(y) * 4))
+      :recall(id) => book.sea.recall(id % 8)
+      :wait => book.watch(15)
+    }
+
+    book.watch(3)
+  }
+
+  book.expect_all_delivered_on_recall()
+}
+
+test "an observer's books agree for a full fleet, with more readings than it can carry" {
+  set_time_limit(120s)
+  var book = Logbook()
+  for k in 0..16 {
+    book.drop(vec2(F32(500 + k % 4 * 200), F32(150 + k / 4 * 220)))
+  }
+
+  for k in 0..12 {
+    book.launch(vec2(F32(650 + k % 2 * 300), F32(110 + k / 2 * 140)))
+  }
+
+  book.watch(150)
+  expect book.sea.fleet.size == 28
+  expect book.carriers.any((_, entry) => entry.permits.size == 24)
+  expect book.carriers[buoy].word.size > 200
+  book.expect_all_delivered_on_recall()
+}
