@@ -26,10 +26,18 @@ fn honeycomb() -> List<Vec2> {
 pub data Entry { first: F64, latest: F64 }
 
 pub type Chart { pub readonly entries: Map<Int, Entry> = Map() }
+  // A patch never goes back to gray.
+  claim every method {
+    every patch, _ in old @entries { @entries.has(patch) }
+  }
 
 pub fn Chart.new() -> Chart { Chart {} }
 
 pub fn Chart.color_in(edit self, patch: Int, time: F64) {
+  claim every other: Int {
+    @entries.has(other) == (other == patch or (old @entries).has(other))
+  }
+
   @entries.get_or_insert(patch, Entry { first: time, latest: time }).latest = time
 }
 

@@ -106,3 +106,59 @@ test "whatever the orders, craft stay afloat and only trade at close quarters" (
     expect sea.fleet.all(craft => sea.network.carriers[craft.id].at == spot(craft.at))
   }
 }
+
+test "an instrument reads its patches in turn, over and over, and skips none while it's full" {
+  var sea = Expedition(), patches = List<Int>()
+  _ = sea.drop_instrument(vec2(800, 200))
+  survey = Chart().plan_survey(vec2(800, 200))
+  for minute in 0..8 {
+    if minute == 1 {
+      expect patches.size == 10
+      _ = sea.launch(opening.oval(vec2(800, 120), vec2(40, 60), 0))
+    }
+
+    for event in sea.advance(60) {
+      if event is :recorded(_, _, patch) { patches.push(patch) }
+    }
+  }
+
+  expect patches.size > survey.size * 2
+  for k, patch in patches { expect patch == survey[k % survey.size] }
+}
+
+test "a recall brings home one craft, and frees its name for the next" {
+  var sea = Expedition()
+  patrol = opening.oval(vec2(800, 300), vec2(90, 90), 0)
+  ids = List.filled_by(3, _ => sea.launch(patrol) else panic("there are twelve"))
+  _ = sea.advance(10)
+  sea.recall(ids[1])
+  _ = sea.advance(10)
+  _ = sea.launch(patrol)
+  expect sea.fleet.map(craft => copy craft.name) == ["Minnow", "Limpet", "Pipit"]
+}
+
+test "two submersibles on one loop drift apart, and each slows down while it trades" {
+  var sea = Expedition()
+  for _ in 0..2 {
+    _ = sea.launch(opening.oval(vec2(800, 400), vec2(150, 150), 0))
+  }
+
+  _ = sea.advance(60)
+  expect (sea.fleet[0].at - sea.fleet[1].at).length() > 20
+
+  _ = sea.drop_instrument(vec2(950, 400))
+  var slowest: F32 = 99
+  for _ in 0..60 {
+    from = sea.fleet[0].at
+    _ = sea.advance(1)
+    slowest = min(slowest, (sea.fleet[0].at - from).length())
+  }
+
+  expect 15 < slowest < 35
+}
+
+test "range is 960 m, a survey reaches 1,800 m, and the trench is almost 11 km deep" {
+  expect trench.meters_deep(vec2(0, F32(carrier.range))) == 960
+  expect trench.meters_deep(vec2(0, chart.reach)) == 1800
+  expect 10_500 < trench.meters_deep(trench.on_floor(830)) < 11_000
+}

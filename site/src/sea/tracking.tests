@@ -14,3 +14,21 @@ test "a reading that one submersible has picked up is shared four and four" {
   expect sea.fleet.map(craft => craft_status(sea, craft))
     == ["Has never met the buoy.", "Met the buoy 59 s ago."]
 }
+
+test "every reading shows eight permits, and the one to follow is on its way if any is" {
+  var sea = opening.fleet()
+  for second in 0..120 {
+    _ = sea.advance(1)
+    if second == 100 {
+      for id in 1..=7 { sea.recall(id) }
+    }
+
+    var on_the_way = List<ReadingId>()
+    for id, reading in sea.network.readings {
+      expect shares(sea, id).sum(share => share.permits) + reading.retired == 8
+      if reading.delivery is none and shares(sea, id).size > 1 { on_the_way.push(id) }
+    }
+
+    if not on_the_way.is_empty() { expect worth_following(sea) == on_the_way.max() }
+  }
+}
