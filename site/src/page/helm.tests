@@ -1,0 +1,164 @@
+// These need no GPU, since the lettering on the chart shows where the view has gone.
+import test_tabs { BrowserTab, css, open_tab }
+
+with test_tabs
+
+const canvas = css("canvas")
+const middle = vec2(640, 400)
+
+// The question marks over the squid and the angler, in the window's pixels, before any zoom.
+const squid = vec2(788.7, 403.5)
+const angler = vec2(675.4, 509.7)
+
+fn middles(tab: BrowserTab, target: Str) -> List<Vec2> {
+  tab.bounding_boxes(target)
+    .map(box => vec2(F32(box.x + box.width / 2.0), F32(box.y + box.height / 2.0)))
+}
+
+// Two marks are enough to say both where the view is and how far it's zoomed.
+fn expect_view(tab: BrowserTab, squid_at: Vec2, zoom: F32) {
+  marks = middles(tab, css(".rumor"))
+  expect (marks[3] - squid_at).length() < 1.5
+  expect (marks[4] - squid_at - (angler - squid) * zoom).length() < 1.5
+}
+
+fn zoomed(zoom: F32) -> Vec2 { middle + (squid - middle) * zoom }
+
+fn fleet_size(tab: BrowserTab) -> Int { tab.count(css(".name")) }
+
+fn drag(tab: BrowserTab, from: Vec2, to: Vec2) {
+  tab.point_at(canvas, F64(from.x), F64(from.y))
+  tab.pointer_down()
+  tab.point_at(canvas, F64(to.x), F64(to.y))
+  tab.pointer_up()
+}
+
+// A test can only turn the wheel over the middle of the canvas.
+test "the wheel zooms from the whole trench to six times closer" {
+  tab = open_tab("/")
+  expect_view(tab, squid, 1)
+  tab.scroll_by(canvas, 0.0, -100.0)
+  marks = middles(tab, css(".rumor"))
+  zoom = (marks[4] - marks[3]).length() / (angler - squid).length()
+  expect 1.1 < zoom < 2
+  expect_view(tab, zoomed(zoom), zoom)
+
+  for _ in 0..20 { tab.scroll_by(canvas, 0.0, -100.0) }
+  expect_view(tab, zoomed(6), 6)
+  expect tab.is_disabled("Zoom in")
+  for _ in 0..20 { tab.scroll_by(canvas, 0.0, 100.0) }
+  expect_view(tab, squid, 1)
+  expect tab.is_disabled("Zoom out")
+}
+
+test "two fingers pinch and pan, and neither drop an instrument nor draw a loop" {
+  tab = open_tab("/")
+
+  // This takes the view away from the chart's edges, which would stop it.
+  tab.click("Zoom in")
+  tab.finger_down(canvas, 600.0, 250.0, finger: 1)
+  tab.finger_down(canvas, 800.0, 250.0, finger: 2)
+  tab.finger_move(canvas, 500.0, 250.0, finger: 1)
+  tab.finger_move(canvas, 900.0, 250.0, finger: 2)
+  pinched = zoomed(2) * 2 - vec2(700, 250)
+  expect_view(tab, pinched, 4)
+
+  tab.finger_move(canvas, 530.0, 200.0, finger: 1)
+  tab.finger_move(canvas, 930.0, 200.0, finger: 2)
+  tab.finger_up(finger: 1)
+  tab.finger_up(finger: 2)
+  expect_view(tab, pinched + vec2(30, -50), 4)
+  expect fleet_size(tab) == 7
+}
+
+test "one finger draws a loop, unless the touch is interrupted" {
+  tab = open_tab("/")
+  tab.finger_down(canvas, 900.0, 200.0)
+  tab.finger_move(canvas, 1100.0, 200.0)
+  tab.cancel_touch()
+
+  // A press that begins on a button and ends on the canvas mustn't finish that stroke.
+  tab.hover("3×")
+  tab.pointer_down()
+  tab.point_at(canvas, 1100.0, 200.0)
+  tab.pointer_up()
+  expect fleet_size(tab) == 7
+
+  tab.finger_down(canvas, 900.0, 200.0)
+  tab.finger_move(canvas, 1100.0, 200.0)
+  tab.finger_up()
+  expect tab.texts(css(".name")).last() == "Sprat"
+  expect_view(tab, squid, 1)
+}
+
+test "the keys zoom about the middle, and pan as far as the edge of the chart" {
+  tab = open_tab("/")
+  tab.press_in(canvas, "+")
+  closer = zoomed(2)
+  expect_view(tab, closer, 2)
+  for (key, shift) in [
+    ("right", vec2(-128, 0)),
+    ("down", vec2(-128, -80)),
+    ("left", vec2(0, -80)),
+    ("up", vec2(0, 0)),
+  ] {
+    tab.press(key)
+    expect_view(tab, closer + shift, 2)
+  }
+
+  for _ in 0..9 { tab.press("down") }
+  expect_view(tab, closer - vec2(0, 400), 2)
+  tab.press("-")
+  expect_view(tab, squid, 1)
+  tab.press("+")
+  tab.press("0")
+  expect_view(tab, squid, 1)
+}
+
+test "the buttons zoom, and a drag with Shift pans instead of drawing" {
+  tab = open_tab("/")
+  tab.click("Zoom in")
+  closer = zoomed(2)
+  expect_view(tab, closer, 2)
+  tab.key_down("shift")
+  drag(tab, vec2(900, 200), vec2(1100, 260))
+  tab.key_up("shift")
+  expect_view(tab, closer + vec2(200, 60), 2)
+  expect fleet_size(tab) == 7
+  tab.click("Show all")
+  expect_view(tab, squid, 1)
+}
+
+test "once zoomed, a tap picks the craft that's under it" {
+  tab = open_tab("/")
+  tab.click("Zoom in")
+  tab.point_at(canvas, 371.0, 648.0)
+  tab.pointer_down()
+  tab.pointer_up()
+  expect tab.is_visible("Instrument 3 holds 10 of 10 copies")
+}
+
+test "the depths are marked where they are" {
+  tab = open_tab("/")
+  expect tab.texts(css(".depth")) == ["2 km", "4 km", "6 km", "8 km", "10 km"]
+
+  // The squid is 5,280 m down, and 2 km is 118 pixels.
+  expect (middles(tab, css(".depth"))[2].y - squid.y - 118 * 0.36).abs() < 1.5
+}
+
+test "a seventeenth instrument and a thirteenth submersible are refused, with a reason" {
+  tab = open_tab("/")
+  for k in 5..=17 {
+    expect not tab.has_text(css("body"), "Every instrument")
+    drag(tab, vec2(F32(k) * 60, 250), vec2(F32(k) * 60, 250))
+  }
+
+  expect tab.is_visible("Every instrument is in the water. Tap one to recall it.")
+  for _ in 4..=13 {
+    expect not tab.has_text(css("body"), "Every submersible")
+    drag(tab, vec2(900, 200), vec2(1100, 200))
+  }
+
+  expect tab.is_visible("Every submersible is in the water. Tap one to recall it.")
+  expect fleet_size(tab) == 28
+}
