@@ -1,9 +1,12 @@
-import shading { Vec2, vec2 }
+import shading { Vec2, srgb, vec2 }
 import test_tabs { BrowserTab, css, open_blank_tab, wait }
 import ./page/lens
 import ./picture/plankton { Plankton }
+import ./picture/sketch { is_like }
+import ./picture/wildlife { look_of, places_on }
 import ./sea/expedition { Expedition }
 import ./sea/opening
+import ./sea/wonders { Wonder }
 
 with test_tabs
 
@@ -125,6 +128,49 @@ test "a wonder is hidden until it's charted, and then it's drawn and makes the n
   (red, green, _) = color_at(tab, mantle)
   expect red > 200 and red > green + 40
   expect tab.texts(css(".news li")).has("Giant squid is real, and looking at us 5,280 m")
+}
+
+// Looks at enough places that eight of them should be on its body, and asks for three.
+fn shows(tab: BrowserTab, wonder: Wonder) -> Bool {
+  look = look_of(wonder)
+  places_on(wonder, 800 / look.percent).count(place => {
+    (red, green, blue) = color_at(tab, place)
+    is_like(srgb(u32(red * 65536 + green * 256 + blue)), look.body)
+  }) >= 3
+}
+
+test "all eleven discoveries can be found, and each is then in the picture" {
+  set_time_limit(480s)
+  tab = open_trench()
+  expect Wonder.all.filter(wonder => shows(tab, wonder)) == [:sardines, :whale, :corals]
+
+  // These are by the question marks, but clear of the panels and of the opening fleet.
+  stations: List<Vec2> = [
+    vec2(190, 95),
+    vec2(1340, 160),
+    vec2(1285, 440),
+    vec2(1010, 440),
+    vec2(850, 590),
+    vec2(570, 620),
+    vec2(1060, 660),
+    vec2(835, 860),
+  ]
+  tab.set_gpu_drawing(false)
+  tab.set_frame_rate(4)
+  tab.click("8×")
+  for station in stations { touch(tab, [station]) }
+  wait(4s)
+
+  // Each takes its readings up. So does the third instrument, whose glow would hide the tube worms.
+  for station in stations + [vec2(610, 610)] {
+    touch(tab, [station])
+    tab.click("Recall")
+  }
+
+  let_pass(tab, 3s)
+  expect tab.is_visible("11 of 11 discoveries") and tab.count(css(".rumor")) == 0
+  expect tab.is_visible("Everything is found. Can you color in the rest?")
+  expect Wonder.all.filter(wonder => not shows(tab, wonder)) == []
 }
 
 test "a craft's copy can be followed, with eight permits on show, and the craft recalled" {
