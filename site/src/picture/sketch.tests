@@ -11,6 +11,10 @@ pub fn seen_at(sketch: Sketch, at: Vec2, background: Rgb = black) -> Rgb {
   color
 }
 
+pub fn glows(sketch: Sketch) -> List<Mark> { sketch.marks.filter(mark => mark.style == :glow) }
+
+pub fn rings(sketch: Sketch) -> List<Mark> { sketch.marks.filter(mark => mark.style == :ring) }
+
 // Whether two colors look alike on a screen.
 pub fn is_like(a: Rgb, b: Rgb) -> Bool {
   gap = (a.min(white).to_srgb() - b.min(white).to_srgb()).map(abs)

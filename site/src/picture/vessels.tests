@@ -1,0 +1,47 @@
+import shading { black }
+import ../sea/opening
+import ./sketch { is_like, seen_at }
+
+const style_sheet: [u8] = embed "../../style.css"
+
+fn look(sea: Expedition, at: Vec2) -> Rgb {
+  var sketch = Sketch()
+  sketch_all(edit sketch, sea, 0)
+  seen_at(sketch, at)
+}
+
+test "the panels show each instrument's readings in the color of its lamp" {
+  for instrument in 1..=16 {
+    hex = Int(glows[glow_number(instrument)]).hex(6)
+    expect style_sheet.contains(".glow-{glow_number(instrument)} \{ --glow: #{hex}; }")
+  }
+}
+
+test "a submersible faces the way that it's going" {
+  var sea = Expedition()
+  way: F32 = each(-1, 1)
+  id = sea.launch(opening.oval(vec2(800 + way * 500, 60), vec2(30, 30), 0))
+    else panic("none were out")
+  _ = sea.advance(2)
+  at = sea.place_of(id)
+  expect is_like(look(sea, at + vec2(way * 10, 2)), glass)
+  expect is_like(look(sea, at + vec2(way * -12, 2)), hull_of(id))
+}
+
+test "a loop is dotted until its submersible is recalled" {
+  var sea = Expedition()
+  patrol = opening.oval(vec2(800, 400), vec2(100, 100), 0)
+  id = sea.launch(patrol) else panic("none were out")
+  expect patrol.points.all(dot => is_like(look(sea, dot), hull_of(id) * 0.5))
+  sea.recall(id)
+  expect patrol.points.all(dot => look(sea, dot) == black)
+}
+
+test "a link joins a submersible to the buoy while it's in range" {
+  var sea = Expedition()
+  id = sea.launch(opening.oval(vec2(800, 400), vec2(0, 100), 0)) else panic("none were out")
+  _ = sea.advance(0.625)
+  expect sea.place_of(id).y - trench.hydrophone.y < 80 and look(sea, vec2(800, 75)).b > 0.2
+  _ = sea.advance(0.125)
+  expect look(sea, vec2(800, 75)) == black
+}
