@@ -32,8 +32,8 @@ fn open_trench() -> BrowserTab {
   tab
 }
 
-fn color_at(tab: BrowserTab, place: Vec2) -> (Int, Int, Int) {
-  at = test_lens.to_window(place).to_f64()
+fn color_at(tab: BrowserTab, place: Vec2, through: lens.Lens = test_lens) -> (Int, Int, Int) {
+  at = through.to_window(place).to_f64()
   color = tab.color_at(css("canvas"), at.x, at.y)
   (Int(color.r), Int(color.g), Int(color.b))
 }
@@ -235,4 +235,62 @@ test "a loop shows while it's being drawn, and the expedition outlives its GPU" 
   tab.lose_gpu(missing_for: 5s)
   let_pass(tab, 7s)
   expect is_gray(tab, vec2(1300, 300)) and tab.texts(css(".name")).has("Sprat")
+}
+
+test "a zoom enlarges the fleet and the ink together, and a phone starts closer" {
+  set_time_limit(480s)
+  tab = open_trench()
+  tab.click("Zoom in")
+  wait(50ms)
+  closer = lens.Lens { ..test_lens, zoom: 2 }
+  expect color_at(tab, vec2(610, 610), through: closer).1 > 240
+  water = color_at(tab, vec2(730, 170), through: closer)
+  expect water.2 > water.0 + 60
+
+  // Before the zoom, this pixel was in the water that's been charted.
+  dry = color_at(tab, vec2(870, 340), through: closer)
+  expect (dry.0 - dry.2).abs() < 10
+
+  tab.click("Show all")
+  tab.resize(300, 600)
+  wait(50ms)
+  lamp = color_at(tab, vec2(610, 610), through: lens.Lens { window: vec2(300, 600), zoom: 2 })
+  expect lamp.1 > 200 and lamp.2 < 170
+}
+
+// How much brighter the picture is on a circle than just outside it.
+fn ring_strength(tab: BrowserTab, center: Vec2, radius: F32) -> Int {
+  edge = center + vec2(0.6, -0.8) * radius
+  brightest = [-1, 0, 1].map(k => color_at(tab, edge + vec2(F32(k), 0)).2).max() else 0
+  brightest - color_at(tab, edge + vec2(8, 0)).2
+}
+
+test "the pointer shows an instrument's reach, or the range of the craft that's under it" {
+  set_time_limit(480s)
+  tab = open_trench()
+  (open_water, instrument) = (vec2(1200, 250), vec2(610, 610))
+  point_at(tab, open_water)
+  wait(50ms)
+  expect ring_strength(tab, open_water, 150) > 15 and ring_strength(tab, instrument, 80) < 10
+  point_at(tab, instrument)
+  wait(50ms)
+  expect ring_strength(tab, open_water, 150) < 10 and ring_strength(tab, instrument, 80) > 15
+}
+
+test "a craft's memory lists each copy's permits, and 3× runs three times as fast" {
+  set_time_limit(480s)
+  tab = open_trench()
+  tab.set_gpu_drawing(false)
+  sea = twin()
+  touch(tab, [sea.place_of(limpet)])
+  copies = sea.network.carriers[limpet].copies
+  expect tab.texts(css(".memory button")) == copies.keys().sorted().map(id => "{copies[id]}")
+  expect tab.count(css(".memory > *")) == 24
+
+  // Limpet's loop doesn't reach the buoy, so this counts the seconds since its launch.
+  expect tab.is_visible("Met the buoy 99 s ago.")
+  tab.set_frame_rate(4)
+  tab.click("3×")
+  wait(2s)
+  expect tab.is_visible("Met the buoy 105 s ago.")
 }
