@@ -1,4 +1,5 @@
-import shading { Vec2, srgb, vec2 }
+import math { tau }
+import shading { Vec2, direction, srgb, vec2 }
 import test_tabs { BrowserTab, css, open_blank_tab, wait }
 import ./page/lens
 import ./picture/plankton { Plankton }
@@ -270,11 +271,20 @@ test "the pointer shows an instrument's reach, or the range of the craft that's 
   tab = open_trench()
   (open_water, instrument) = (vec2(1200, 250), vec2(610, 610))
   point_at(tab, open_water)
-  wait(50ms)
+  wait(20ms)
   expect ring_strength(tab, open_water, 150) > 15 and ring_strength(tab, instrument, 80) < 10
   point_at(tab, instrument)
-  wait(50ms)
+  wait(20ms)
   expect ring_strength(tab, open_water, 150) < 10 and ring_strength(tab, instrument, 80) > 15
+
+  // Only a craft that's been picked keeps its ring once the pointer has left.
+  tab.hover("3×")
+  wait(20ms)
+  expect ring_strength(tab, instrument, 80) < 10
+  touch(tab, [instrument])
+  tab.hover("3×")
+  wait(20ms)
+  expect ring_strength(tab, instrument, 80) > 15
 }
 
 test "a craft's memory lists each copy's permits, and 3× runs three times as fast" {
@@ -293,4 +303,44 @@ test "a craft's memory lists each copy's permits, and 3× runs three times as fa
   tab.click("3×")
   wait(2s)
   expect tab.is_visible("Met the buoy 105 s ago.")
+}
+
+test "the copy that's picked is followed in the panel, and ringed in the picture" {
+  set_time_limit(480s)
+  tab = open_trench()
+  tab.click("Pause")
+  sea = twin()
+  reading = sea.network.carriers[third_instrument].copies.keys().min() else panic("it's full")
+  var motes = Plankton()
+  motes.advance(sea, [], 0)
+  mote = motes.place_of(third_instrument, reading, sea)
+  around = List.filled_by(24, k => mote + direction(F32(k) * tau / 24) * 11)
+  expect around.count(at => color_at(tab, at).0 > 150) < 6
+
+  touch(tab, [vec2(610, 610)])
+  tab.click("Follow reading {reading}")
+  wait(50ms)
+  expect around.count(at => color_at(tab, at).0 > 150) > 18
+  expect tab.has_text(css(".inspector h2"), "Following reading {reading},")
+  holders = sea.fleet.filter(craft => sea.network.carriers[craft.id].copies.has(reading))
+  expect tab.texts(css(".inspector li span")) == holders.map(craft => copy craft.name) + ["Retired"]
+  expect tab.texts(css(".inspector li b")).sum(figure => figure.to_int() else 0) == 8
+}
+
+test "the latest headline comes first, and a hidden tab's expedition waits" {
+  set_time_limit(480s)
+  tab = open_trench()
+  tab.set_gpu_drawing(false)
+  expect tab.texts(css(".news li")) == [
+    "Sardines wheel in the last of the light 1,260 m",
+    "Sperm whale passes, declines to comment 840 m",
+    "A garden grows without the sun 4,800 m",
+  ]
+
+  touch(tab, [twin().place_of(limpet)])
+  tab.hide()
+  wait(60s)
+  tab.show()
+  wait(500ms)
+  expect tab.is_visible("Met the buoy 100 s ago.")
 }

@@ -138,8 +138,16 @@ test "once zoomed, a tap picks the craft that's under it" {
   expect tab.is_visible("Instrument 3 holds 10 of 10 copies")
 }
 
-test "the depths are marked where they are" {
+test "a right click drops nothing" {
   tab = open_tab("/")
+  tab.point_at(canvas, 900.0, 200.0)
+  tab.right_click(canvas)
+  expect fleet_size(tab) == 7
+}
+
+test "the depths are marked where they are, and a craft's name is just below it" {
+  tab = open_tab("/")
+  expect (middles(tab, css(".name", text: "3"))[0] - vec2(505.5, 545)).length() < 1.5
   expect tab.texts(css(".depth")) == ["2 km", "4 km", "6 km", "8 km", "10 km"]
 
   // The squid is 5,280 m down, and 2 km is 118 pixels.
