@@ -18,22 +18,53 @@ It's written in Stet, and needs a browser with WebGPU.
     stet prove    # proves the rules
     stet test     # runs the tests
 
+## An open question
+
+Should a reading get through any chain of loops that touch? Today it gets through four, but can
+stall in five or more, and sooner in a crowd. Three halvings leave a last permit, which by the
+brief's rule only moves to a more recent visitor of the buoy, and a deep loop has none. Nothing is
+lost: a recall brings such readings up, as does a loop that reaches the buoy. The rule is kept.
+
 ## The rules
 
-These are **proved** of the `Network` in site/src/rules, which no other code can write to:
+These are **proved** of the `Network` in site/src/rules, which no other module can write to:
 
-- A reading's permits, held or retired, always total eight. None is retired before it's delivered.
+- A reading's permits, held or retired, always total eight. All eight start at its source, none is
+  retired before it's delivered, and a retired one never comes back.
 - No carrier holds more copies than its memory has room for.
-- Apart from a new reading's eight, whatever permits a carrier gains, one in range of it has lost.
-- A trade hands half of the giver's permits to a submersible that has room and no copy. A last
-  permit goes to it just when it has met the buoy more recently, which only counts within range.
-- A carrier keeps each copy until it has word of the delivery, unless it hands the copy on whole.
+- Permits change hands only between two carriers in range. A submersible that has room and no copy
+  gets half of them, or a last one just when it has met the buoy more recently. Such a meeting
+  only counts within range.
+- Until a carrier has word of the delivery, it keeps every permit that it doesn't hand on. So a
+  copy is only discarded after word has come.
 - Word starts only when a copy is within range of the buoy, and passes only between carriers that
-  are in range of each other.
+  are in range of each other. The buoy's count goes up by one for each delivery, and never otherwise.
+- A carrier moves at most once on each beat of the Network's clock, by at most 384 m, and the buoy
+  never moves. That's **checked on every call** of `Network.move`, which panics at a jump, and it's
+  proved that no method gets round the check.
 
-These are **only tested**: that the Network is told where each craft really is; that meetings are
-held, so that readings do get through; that craft stay in the water; the chart; and what the page
-draws and says. Of the discoveries' pictures, only the squid's is tested.
+It's also proved that no method of the `Chart` turns a patch back to gray, and that coloring one
+patch colors no other.
+
+**Where the proofs stop.** The totals and the memories hold of any Network. The rules about change
+hold for each of its methods, including any that's added later, but not for a plain function in
+network.stet, or for code that replaces a whole Network or Chart. There's none today. Nothing is
+proved about who calls the methods, or about any number with a fraction.
+
+These are **only tested**:
+
+- Craft never jump, even by less than 384 m. They stay in the water, and go no faster than 1,440 m
+  a second. The tests watch them frame by frame, on generated loops and through recalls.
+- The clock beats eight times a second, the Network is told where each craft really is, carriers
+  in range do meet, only delivered readings color the chart, and a recall of the whole fleet brings
+  every reading home. In sea/logbook.tests, an observer keeps its own books and compares them on
+  every beat.
+- The picture. Plain tests look at what's sketched and shaded, and page tests read the GPU's
+  pixels. Both look for each of the eleven discoveries by its colors and place, but not its shape.
+- The panels, and the controls: taps, drags, the wheel, a pinch, the keys and the buttons. A test
+  can only turn the wheel at the middle of the window.
+
+It has only been run on Chromium's software GPU, so its frame rate on a real one isn't known.
 
 ## Where the brief was silent
 
