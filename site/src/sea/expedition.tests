@@ -34,6 +34,19 @@ test "a recalled craft delivers what it holds before it leaves" {
   expect sea.chart.entries.size == 10
 }
 
+test "a recalled submersible is hauled out, even with every instrument beside the buoy" {
+  var sea = Expedition()
+  for k in 0..16 {
+    _ = sea.drop_instrument(vec2(F32(750 + k % 4 * 33), F32(25 + k / 4 * 20)))
+  }
+
+  id = sea.launch(opening.oval(vec2(800, 150), vec2(60, 100), 0)) else panic("none were out")
+  _ = sea.advance(30)
+  sea.recall(id)
+  _ = sea.advance(15)
+  expect sea.craft(id) is none
+}
+
 test "copies that are recalled from 10 km down take over six seconds to reach the buoy" {
   var sea = Expedition()
   id = sea.drop_instrument(vec2(830, 850)) else panic("none were out")
