@@ -47,6 +47,34 @@ test "a recalled submersible is hauled out, even with every instrument beside th
   expect sea.craft(id) is none
 }
 
+// The nearer the fleet is packed round the buoy, the more there is to hand to a craft that's there.
+test "a recall ends within half a minute, however busy the rest of the fleet is" (
+  stations: [(u8, u8); 16],
+  loops: [(u8, u8); 3],
+  spread: u8,
+) {
+  set_time_limit(120s)
+  var sea = Expedition()
+  scale = [F32(0.4), 0.8, 2][spread % 3]
+  for (x, y) in stations {
+    _ = sea.drop_instrument(vec2(800 + (F32(x) - 128) * scale, F32(y) * scale * 0.8))
+  }
+
+  for (x, y) in loops {
+    _ = sea.launch(opening.oval(vec2(672 + F32(x), F32(y)), vec2(60, 90), 0))
+  }
+
+  _ = sea.advance(10)
+  for id in sea.fleet[15..].map(craft => craft.id).reversed() {
+    sea.recall(id)
+    deadline = sea.time + 30.0
+    while sea.craft(id) is not none {
+      _ = sea.advance(1)
+      expect sea.time < deadline
+    }
+  }
+}
+
 test "copies that are recalled from 10 km down take over six seconds to reach the buoy" {
   var sea = Expedition()
   id = sea.drop_instrument(vec2(830, 850)) else panic("none were out")
