@@ -102,10 +102,11 @@ fn Expedition.beat(edit self) -> List<Event> {
   for craft in @fleet { @network.move(craft.id, spot(craft.at)) }
 
   var events = @take_readings()
-  meetings.hold(edit @network, edit events)
+  docked = @fleet.filter(craft => craft.is_home()).map(craft => craft.id)
+  meetings.hold(edit @network, edit events, docked)
   for event in events { @respond_to(event) }
 
-  for id in @fleet.filter(craft => craft.is_home()).map(craft => craft.id) {
+  for id in docked {
     if @network.leave(id) { @fleet.retain(craft => craft.id != id) }
   }
 

@@ -53,7 +53,8 @@ fn Logbook.are_near(self, a: CarrierId, b: CarrierId) -> Bool {
 fn Logbook.share(self, giver: CarrierId, taker: CarrierId, id: ReadingId) -> Int {
   (from, to) = (@carriers[giver], @carriers[taker])
   can_take = to.memory == 24 and to.permits.size < 24 and not to.permits.has(id)
-  if not can_take or from.word.has(id) { return 0 }
+  is_docked = @sea.craft(taker)?.is_home() else true
+  if not can_take or is_docked or from.word.has(id) { return 0 }
   if from.permits[id] > 1 { return from.permits[id] / 2 }
   if to.met_buoy_at > from.met_buoy_at { 1 } else { 0 }
 }

@@ -10,14 +10,16 @@ pub type Event =
   | told(teller: CarrierId, listener: CarrierId)
   | discarded(holder: CarrierId, reading: ReadingId)
 
-// Word goes round first, so that nobody hands on a reading that the other knows is delivered.
-pub fn hold(edit network: Network, edit events: List<Event>) {
+// Word goes round first, to save handing on readings that have been delivered. Those that are
+// `docked` at the buoy take no more copies, or a busy neighbor could keep them from ever emptying.
+pub fn hold(edit network: Network, edit events: List<Event>, docked: [CarrierId] = []) {
   pairs = pairs_in_range(network)
   for (teller, listener) in pairs {
     if network.tell(teller, listener) { events.push(:told(teller, listener)) }
   }
 
   for (giver, taker) in pairs {
+    if docked.has(taker) { continue }
     if trade(edit network, giver, taker) is some(event) { events.push(event) }
   }
 
