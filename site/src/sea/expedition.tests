@@ -24,6 +24,16 @@ test "a deep loop delivers nothing until a second one links it to the buoy" {
   )
 }
 
+// The lower submersible is faster by just as much as its loop is longer.
+test "a reading is relayed between two loops that touch, even if their laps take the same time" {
+  var sea = Expedition()
+  _ = sea.launch(opening.oval(vec2(800, 200), vec2(150, 150), 0))
+  _ = sea.launch(opening.oval(vec2(800, 539), vec2(189, 189), 0))
+  _ = sea.drop_instrument(vec2(800, 728))
+  _ = sea.advance(20 * 60)
+  expect sea.chart.entries.size > 0
+}
+
 test "a recalled craft delivers what it holds before it leaves" {
   var sea = Expedition()
   id = sea.drop_instrument(vec2(600, 500)) else panic("none were out")
