@@ -34,6 +34,45 @@ test "a reading is relayed between two loops that touch, even if their laps take
   expect sea.chart.entries.size > 0
 }
 
+// How far the next submersible to be launched will go in a second, once it's on its loop.
+fn next_pace(sea: Expedition) -> F32 {
+  var trial = copy sea
+  id = trial.launch(opening.oval(vec2(800, 200), vec2(150, 150), 0)) else panic("there are twelve")
+  _ = trial.advance(5)
+  from = trial.place_of(id)
+  _ = trial.advance(1)
+  (trial.place_of(id) - from).length()
+}
+
+// Laps that take the same time are the hardest case, so each loop is sized by its craft's pace.
+test "two loops that touch relay a reading, whichever craft patrol them and whenever they start" (
+  earlier_launches: u8,
+  head_start: u8,
+  size: u8,
+) {
+  set_time_limit(120s)
+  var sea = Expedition(), bottom: F32 = 50
+  for _ in 0..earlier_launches {
+    id = sea.launch(opening.oval(vec2(800, 200), vec2(50, 50), 0)) else panic("each one came back")
+    sea.recall(id)
+    _ = sea.advance(0.25)
+  }
+
+  for _ in 0..2 {
+    radius = next_pace(sea) * (1.5 + F32(size) / 255)
+    _ = sea.launch(opening.oval(vec2(800, bottom + radius), vec2(radius, radius), 0))
+    _ = sea.advance(F32(head_start) / 16)
+    bottom += radius * 2
+  }
+
+  _ = sea.drop_instrument(vec2(800, bottom))
+  deadline = sea.time + 20.0 * 60.0
+  while sea.chart.entries.is_empty() {
+    _ = sea.advance(5)
+    expect sea.time < deadline
+  }
+}
+
 test "a recalled craft delivers what it holds before it leaves" {
   var sea = Expedition()
   id = sea.drop_instrument(vec2(600, 500)) else panic("none were out")
