@@ -72,6 +72,8 @@ It has only been run on Chromium's software GPU, so its frame rate on a real one
   permit stays where it is. Being launched counts as meeting the buoy, and so does sinking past it.
 - An instrument has room for 10 copies, and a submersible for 24. Nothing is ever pushed out, so a
   full instrument waits, and a submersible that's cut off stays full until it's met or recalled.
+- A submersible changes its pace after each minute without a trade, so that two whose loops touch
+  can't keep missing each other.
 - A recalled submersible takes copies on its way up, but none once it has docked at the buoy.
 - Range is 960 m, and rock doesn't block it. An instrument reads the patches within 1,800 m, over
   and over. Old patches fade a little, but never go back to gray.

@@ -1,5 +1,5 @@
 // How an instrument or a submersible moves. What it carries is kept by the Network.
-import shading { Vec2, mix, random, vec2 }
+import shading { Vec2, floor, fract, mix, random, vec2 }
 import ../rules/carrier { CarrierId, Kind }
 import ./path { Path }
 import ./trench
@@ -47,9 +47,12 @@ pub fn Craft.swim(edit self, seconds: F32) {
   @at = next
 }
 
-// Submersibles cruise at different speeds, so that two whose loops touch tend to meet in time.
+// Two submersibles whose laps took the same time could miss each other forever. So each has a pace
+// of its own, and tries a new one after every minute without a trade.
 fn Craft.full_speed(self) -> F32 {
-  if @stage == :working { 52 + random(@id) * 22 } else { transit_speed }
+  if @stage != :working { return transit_speed }
+  idle_minutes = floor(@seconds_since_trade / 60)
+  52 + fract(random(@id) + idle_minutes * 0.382) * 22
 }
 
 fn Craft.carry_on_working(edit self) {

@@ -30,7 +30,7 @@ test "a reading is relayed between two loops that touch, even if their laps take
   _ = sea.launch(opening.oval(vec2(800, 200), vec2(150, 150), 0))
   _ = sea.launch(opening.oval(vec2(800, 539), vec2(189, 189), 0))
   _ = sea.drop_instrument(vec2(800, 728))
-  _ = sea.advance(20 * 60)
+  _ = sea.advance(10 * 60)
   expect sea.chart.entries.size > 0
 }
 
@@ -66,7 +66,7 @@ test "two loops that touch relay a reading, whichever craft patrol them and when
   }
 
   _ = sea.drop_instrument(vec2(800, bottom))
-  deadline = sea.time + 20.0 * 60.0
+  deadline = sea.time + 10.0 * 60.0
   while sea.chart.entries.is_empty() {
     _ = sea.advance(5)
     expect sea.time < deadline
