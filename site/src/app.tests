@@ -344,3 +344,30 @@ test "the latest headline comes first, and a hidden tab's expedition waits" {
   wait(500ms)
   expect tab.is_visible("Met the buoy 100 s ago.")
 }
+
+// The world only moves if there's a GPU, but these tests have no need of its pictures.
+fn open_undrawn() -> BrowserTab {
+  tab = open_blank_tab()
+  tab.add_gpu()
+  tab.set_gpu_drawing(false)
+  tab.resize(960, 600)
+  tab.visit("/")
+  wait(50ms)
+  tab
+}
+
+fn hold_down(tab: BrowserTab, place: Vec2, time: Duration) {
+  point_at(tab, place)
+  tab.pointer_down()
+  wait(time)
+  tab.pointer_up()
+}
+
+test "an ordinary click on a submersible picks it at 8×" {
+  set_time_limit(480s)
+  tab = open_undrawn()
+  tab.click("8×")
+  hold_down(tab, twin().place_of(minnow), 150ms)
+  expect tab.count(css(".name")) == 7
+  expect tab.has_text(css(".inspector h2"), "Minnow holds")
+}
