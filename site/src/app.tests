@@ -371,3 +371,27 @@ test "an ordinary click on a submersible picks it at 8×" {
   expect tab.count(css(".name")) == 7
   expect tab.has_text(css(".inspector h2"), "Minnow holds")
 }
+
+// A craft's name is drawn 30 below it.
+fn seen_at(tab: BrowserTab, name: Str) -> Vec2 {
+  box = tab.bounding_box(css(".name", text: name))
+  test_lens.to_trench(box.x + box.width / 2.0, box.y + box.height / 2.0) - vec2(0, 30)
+}
+
+test "a tap is on whatever was there when it began, at any speed and however long it's held" {
+  set_time_limit(480s)
+  speed = each(1, 3, 8)
+  tab = open_undrawn()
+  tab.click("{speed}×")
+  var later = twin()
+  _ = later.advance(2)
+  hold_down(tab, later.place_of(limpet), 2s / speed)
+  expect tab.count(css(".name")) == 8
+
+  for time in [0ms, 100ms, 700ms] {
+    for name in ["Minnow", "Pipit", "Limpet"] {
+      hold_down(tab, seen_at(tab, name), time)
+      expect tab.has_text(css(".inspector h2"), "{name} holds") and tab.count(css(".name")) == 8
+    }
+  }
+}
