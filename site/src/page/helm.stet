@@ -3,6 +3,7 @@
 import shading { Vec2, gray, vec2 }
 import extra/gestures { Motion, Pointers }
 import ../picture/sketch { Sketch }
+import ../rules/carrier { CarrierId }
 import ../sea/chart
 import ../sea/trench
 import ./lens { Lens }
@@ -12,6 +13,9 @@ pub var sight = Lens {}
 var pointers = Pointers.new()
 var stroke: List<Vec2> = []
 var hovered: Vec2? = none
+
+// A tap is on what was there when it began, since a craft may have swum on by the time it ends.
+var pressed_craft: CarrierId? = none
 
 pub fn resize(width: F32, height: F32) {
   window = vec2(max(width, 1), max(height, 1))
@@ -32,8 +36,10 @@ pub fn zoom(scale: F64) {
 pub fn press(event: PointerEvent) {
   @pointers.press(event)
   is_drawing = @pointers.count() == 1 and event.button == 0 and not event.shift
+  at = @sight.to_trench(event.x, event.y)
+  @pressed_craft = world.craft_near(at)
   @stroke.clear()
-  if is_drawing { @stroke.push(@sight.to_trench(event.x, event.y)) }
+  if is_drawing { @stroke.push(at) }
 }
 
 pub fn move(event: PointerEvent) {
@@ -45,7 +51,7 @@ pub fn move(event: PointerEvent) {
 
 pub fn lift(event: PointerEvent) {
   @pointers.lift(event)
-  if @stroke.size == 1 { world.tap(@stroke[0]) }
+  if @stroke.size == 1 { world.tap(@stroke[0], @pressed_craft) }
   if @stroke.size > 1 { world.launch_along(@stroke) }
   @stroke.clear()
 }

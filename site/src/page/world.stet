@@ -40,9 +40,9 @@ pub fn craft_near(at: Vec2) -> CarrierId? {
   if (nearest.at - at).length() < 32 { nearest.id } else { none }
 }
 
-pub fn tap(at: Vec2) {
-  @selected = craft_near(at)
-  if @selected is none and @sea.drop_instrument(at) is none {
+pub fn tap(at: Vec2, craft: CarrierId?) {
+  @selected = craft
+  if craft is none and @sea.drop_instrument(at) is none {
     toasts.show("Every instrument is in the water. Tap one to recall it.")
   }
 }
