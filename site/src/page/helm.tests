@@ -170,3 +170,27 @@ test "a seventeenth instrument and a thirteenth submersible are refused, with a 
   expect tab.is_visible("Every submersible is in the water. Tap one to recall it.")
   expect fleet_size(tab) == 28
 }
+
+fn press_all(tab: BrowserTab, keys: Str) {
+  for key in keys.words() { tab.press(key) }
+}
+
+// The crosshair starts in the middle of the window, and moves 20 pixels at a time.
+test "the keys alone drop an instrument, draw a loop, and pick and recall a craft" {
+  tab = open_tab("/")
+  press_all(tab, "tab d d d d d enter")
+  expect fleet_size(tab) == 8
+  expect (middles(tab, css(".name", text: "5"))[0].x - 740).abs() < 1.5
+
+  press_all(tab, "space w w w w w space a a a a a enter")
+  expect tab.texts(css(".name")).last() == "Sprat"
+
+  press_all(tab, "a a a a a a a s s s s s s s s s s s enter")
+  expect tab.is_visible("Instrument 3 holds 10 of 10 copies")
+  for _ in 0..20 {
+    if not tab.is_focused("Recall") { tab.press("tab") }
+  }
+
+  tab.press("enter")
+  expect tab.is_visible("Taking its copies home to the buoy.")
+}
