@@ -1,0 +1,85 @@
+import random
+import shading { Vec2, vec2 }
+import test_tabs { BrowserTab, css, open_blank_tab, wait }
+
+with test_tabs
+
+// A place is counted in steps of 15 pixels from the middle of the window.
+data Place { across: Int, down: Int }
+
+// One place is a tap, and more are the corners of a loop.
+type Gesture = List<Place>
+
+fn open_paused(is_zoomed: Bool) -> BrowserTab {
+  tab = open_blank_tab()
+  tab.add_gpu()
+  tab.set_gpu_drawing(false)
+  tab.set_frame_rate(4)
+  tab.resize(960, 600)
+  tab.visit("/")
+  tab.click("Pause")
+  wait(500ms)
+  if is_zoomed { tab.click("Zoom in") }
+  tab
+}
+
+fn point(tab: BrowserTab, gesture: Gesture) {
+  for k, place in gesture {
+    tab.point_at(css("canvas"), F64(480 + place.across * 15), F64(300 + place.down * 15))
+    if k == 0 { tab.pointer_down() }
+  }
+
+  tab.pointer_up()
+}
+
+fn type_in(tab: BrowserTab, gesture: Gesture, edit at: Place) {
+  for k, place in gesture {
+    if k > 0 { tab.press("space") }
+    for _ in at.across..place.across { tab.press("d") }
+    for _ in place.across..at.across { tab.press("a") }
+    for _ in at.down..place.down { tab.press("s") }
+    for _ in place.down..at.down { tab.press("w") }
+    at = place
+  }
+
+  tab.press("enter")
+}
+
+fn fleet_on(tab: BrowserTab) -> List<Vec2> {
+  tab.bounding_boxes(css(".name")).map(box => vec2(F32(box.x), F32(box.y)))
+}
+
+test "whatever a pointer does to the fleet, the keys can do too" {
+  set_time_limit(480s)
+  is_zoomed = each(false, true)
+  (pointed, typed) = (open_paused(is_zoomed), open_paused(is_zoomed))
+  var rng = random.new(if is_zoomed { 1 } else { 2 })
+  var gestures = List.filled_by(8, k => List.filled_by(k % 4 + 1, _ => Place {
+    across: rng.below(25) - 12,
+    down: rng.below(27) - 13,
+  }))
+
+  // The third instrument is here.
+  gestures.push([
+    if is_zoomed { Place { across: -13, down: 12 } } else { Place { across: -7, down: 6 } },
+  ])
+
+  var at = Place { across: 0, down: 0 }
+  typed.focus(css("canvas"))
+  typed.press("tab")
+  typed.press("shift+tab")
+  for gesture in gestures {
+    point(pointed, gesture)
+    type_in(typed, gesture, edit at)
+    expect typed.texts(css(".name")) == pointed.texts(css(".name"))
+    expect typed.texts(css(".inspector h2")) == pointed.texts(css(".inspector h2"))
+  }
+
+  expect typed.count(css(".name")) >= 13 and typed.is_visible("Instrument 3 holds 10 of 10 copies")
+  for tab in [pointed, typed] { tab.click("8×") }
+  for _ in 0..4 {
+    wait(1s)
+    (expected, actual) = (fleet_on(pointed), fleet_on(typed))
+    for k, place in expected { expect (actual[k] - place).length() < 1 }
+  }
+}
