@@ -11,6 +11,8 @@ and word of its delivery travels back down in gold, from carrier to carrier.
 - **Tap a craft** to see its memory, follow one of its readings, or recall it to the buoy.
 - Chart the question marks. Each of eleven discoveries makes the news.
 - Zoom with the wheel or a pinch, and pan with two fingers, a Shift-drag or the arrow keys.
+- With a keyboard, Tab to the chart, and aim its crosshair with W, A, S and D. Enter taps there.
+  Space lays each corner of a loop, and then Enter launches it or Escape abandons it.
 
 It's written in Stet, and needs a browser with WebGPU.
 
@@ -84,6 +86,7 @@ It has only been run on Chromium's software GPU, so its frame rate on a real one
 In site/src, rules/ has the proved rules, sea/ the simulation, picture/ the drawing, and page/ the
 controls. Start with rules/network.stet and sea/expedition.stet.
 
-The page uses Stet's look, icons, toasts, gestures and zoom buttons. It leaves out the `Zoomable`
-frame, where a drag pans instead of drawing, and widgets/shortcuts, since its only keys are those
-of extra/gestures. The few rows of permits are a diagram, so they don't use extra/data_table.
+The page uses Stet's look, icons, toasts, gestures, shortcuts and zoom buttons. It leaves out the
+`Zoomable` frame, where a drag pans instead of drawing, and the shortcuts' help sheet, since a line
+of hints covers less of the chart. The few rows of permits are a diagram, so they don't use
+extra/data_table.

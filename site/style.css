@@ -24,6 +24,10 @@ canvas { position: fixed; inset: 0; width: 100%; height: 100%; touch-action: non
   width: 1.9rem; border: 1px dashed; border-radius: 50%; color: #a3a9b3;
   font: italic 1.1rem/1.75rem var(--font-heading); text-align: center;
 }
+.crosshair {
+  position: fixed; width: 25px; height: 25px; translate: -50% -50%; pointer-events: none; filter: drop-shadow(0 0 2px black);
+  background: linear-gradient(white 0 0) 50% / 100% 2px no-repeat, linear-gradient(white 0 0) 50% / 2px 100% no-repeat;
+}
 
 .panel {
   position: fixed; bottom: 1rem; width: min(21rem, 26vw); padding: 0.8rem 1rem;

@@ -5,6 +5,7 @@ import graphics
 import extra/gestures
 import extra/zoomable/buttons
 import widgets/toasts
+import ./page/crosshair { Crosshair }
 import ./page/helm
 import ./page/inspector { Inspector }
 import ./page/lens
@@ -40,7 +41,8 @@ task play {
     last_frame = now
     graphics.resize_to_display(canvas)
     helm.resize(F32(canvas.client_width), F32(canvas.client_height))
-    world.seen_by(helm.sight.camera(), helm.preview()).draw(canvas)
+    guides = if crosshair.is_shown { crosshair.preview() } else { helm.preview() }
+    world.seen_by(helm.sight.camera(), guides).draw(canvas)
   }
 }
 
@@ -51,6 +53,7 @@ view Page() {
     <Masthead/>
     <Headlines/>
     <Inspector/>
+    <Crosshair/>
     <buttons.Buttons
       can_zoom_in={helm.sight.zoom < lens.most_zoom}
       can_zoom_out={helm.sight.zoom > 1}
@@ -67,7 +70,10 @@ view Trench() {
     aria-label="A gray chart of an ocean trench, which is colored in as submersibles carry glowing readings up to a buoy."
     tabindex="0"
     on.mount={@screen = element}
-    on.pointerdown={helm.press(event)}
+    on.pointerdown={
+      crosshair.hide()
+      helm.press(event)
+    }
     on.pointermove={helm.move(event)}
     on.pointerup={helm.lift(event)}
     on.pointercancel={helm.cancel(event)}
@@ -76,6 +82,9 @@ view Trench() {
     on.keydown={
       window = helm.sight.window.to_f64()
       if gestures.key(event, window.x, window.y) is some(motion) { helm.follow(motion) }
+      crosshair.press(event)
     }
+    on.keyup={if event.key == "Tab" { crosshair.show() }}
+    on.blur={crosshair.hide()}
   ></canvas>
 }

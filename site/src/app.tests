@@ -287,6 +287,18 @@ test "the pointer shows an instrument's reach, or the range of the craft that's 
   expect ring_strength(tab, instrument, 80) > 15
 }
 
+test "the crosshair shows an instrument's reach, and then the loop that it's laying" {
+  set_time_limit(480s)
+  tab = open_trench()
+  for key in ["tab"] + List.filled(10, "d") { tab.press(key) }
+  wait(20ms)
+  expect ring_strength(tab, test_lens.to_trench(630.0, 300.0), 150) > 15
+
+  for key in ["space"] + List.filled(8, "w") { tab.press(key) }
+  wait(20ms)
+  expect color_at(tab, test_lens.to_trench(630.0, 260.0)).0 > 180
+}
+
 test "a craft's memory lists each copy's permits, and 3× runs three times as fast" {
   set_time_limit(480s)
   tab = open_trench()

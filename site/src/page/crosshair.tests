@@ -1,6 +1,6 @@
 import random
 import shading { Vec2, vec2 }
-import test_tabs { BrowserTab, css, open_blank_tab, wait }
+import test_tabs { BrowserTab, css, open_blank_tab, open_tab, wait }
 
 with test_tabs
 
@@ -54,9 +54,9 @@ test "whatever a pointer does to the fleet, the keys can do too" {
   is_zoomed = each(false, true)
   (pointed, typed) = (open_paused(is_zoomed), open_paused(is_zoomed))
   var rng = random.new(if is_zoomed { 1 } else { 2 })
-  var gestures = List.filled_by(8, k => List.filled_by(k % 4 + 1, _ => Place {
-    across: rng.below(25) - 12,
-    down: rng.below(27) - 13,
+  var gestures = List.filled_by(4, k => List.filled_by(k + 1, _ => Place {
+    across: rng.below(17) - 8,
+    down: rng.below(17) - 8,
   }))
 
   // The third instrument is here.
@@ -65,8 +65,7 @@ test "whatever a pointer does to the fleet, the keys can do too" {
   ])
 
   var at = Place { across: 0, down: 0 }
-  typed.focus(css("canvas"))
-  typed.press("tab")
+  typed.focus("Pause")
   typed.press("shift+tab")
   for gesture in gestures {
     point(pointed, gesture)
@@ -75,11 +74,56 @@ test "whatever a pointer does to the fleet, the keys can do too" {
     expect typed.texts(css(".inspector h2")) == pointed.texts(css(".inspector h2"))
   }
 
-  expect typed.count(css(".name")) >= 13 and typed.is_visible("Instrument 3 holds 10 of 10 copies")
+  // When zoomed, one of the three loops is too small to patrol.
+  expect typed.has_text(css("body"), "That loop is too small") == is_zoomed
+  expect typed.count(css(".name")) == if is_zoomed { 10 } else { 11 }
+  expect typed.is_visible("Instrument 3 holds 10 of 10 copies")
   for tab in [pointed, typed] { tab.click("8×") }
   for _ in 0..4 {
     wait(1s)
     (expected, actual) = (fleet_on(pointed), fleet_on(typed))
     for k, place in expected { expect (actual[k] - place).length() < 1 }
   }
+}
+
+const aiming_hint = "W A S D aim. Enter drops or picks. Space starts a loop."
+
+test "the crosshair shows for the keyboard alone, and no key acts while it's hidden" {
+  tab = open_tab("/")
+  expect tab.count(css(".crosshair")) == 0
+  tab.press("tab")
+  expect tab.count(css(".crosshair")) == 1 and tab.is_visible(aiming_hint)
+  tab.press("tab")
+  expect tab.count(css(".crosshair")) == 0 and not tab.is_visible(aiming_hint)
+
+  tab.press("shift+tab")
+  point(tab, [Place { across: 30, down: 0 }])
+  expect tab.count(css(".crosshair")) == 0 and tab.count(css(".name")) == 8
+  tab.press("enter")
+  expect tab.count(css(".crosshair")) == 1 and tab.count(css(".name")) == 8
+}
+
+test "a loop that's half drawn outlasts a visit to the buttons, but not Escape" {
+  tab = open_tab("/")
+  for key in "tab space w w w w w w tab shift+tab".words() { tab.press(key) }
+  expect tab.is_visible("Space lays a corner. Enter launches. Esc cancels.")
+  tab.press("escape")
+  expect tab.is_visible(aiming_hint)
+  tab.press("enter")
+  expect tab.texts(css(".name")).last() == "5"
+}
+
+test "the crosshair stops at the edge of the window" {
+  tab = open_tab("/")
+  tab.press("tab")
+  for _ in 0..40 {
+    tab.press("w")
+    tab.press("d")
+  }
+
+  tab.press("s")
+  tab.press("a")
+  box = tab.bounding_box(css(".crosshair"))
+  expect (box.x + box.width / 2.0 - 1260.0).abs() < 1.0
+    and (box.y + box.height / 2.0 - 20.0).abs() < 1.0
 }

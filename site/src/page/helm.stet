@@ -63,21 +63,18 @@ pub fn cancel(event: PointerEvent) {
 
 pub fn leave() { @hovered = none }
 
-// Shows the loop that's being drawn, or else what an instrument would reach from here.
-pub fn preview() -> Sketch {
+pub fn preview() -> Sketch { guides_for(@stroke, @hovered) }
+
+// Shows the loop that's being drawn, or else what an instrument would reach from the aim.
+pub fn guides_for(drawn: [Vec2], aim: Vec2?) -> Sketch {
   var guides = Sketch()
-  for k in 1..@stroke.size {
-    guides.line(
-      trench.in_open_water(@stroke[k - 1]),
-      trench.in_open_water(@stroke[k]),
-      1.8,
-      gray(0.9),
-    )
+  for k in 1..drawn.size {
+    guides.line(trench.in_open_water(drawn[k - 1]), trench.in_open_water(drawn[k]), 1.8, gray(0.9))
   }
 
-  if @stroke.size > 1 {
+  if drawn.size > 1 {
     for id, _ in world.sea.network.carriers { world.show_range(edit guides, id) }
-  } else if @hovered is some(at) and trench.is_water(at) {
+  } else if aim is some(at) and trench.is_water(at) {
     if world.craft_near(at) is some(id) {
       world.show_range(edit guides, id)
     } else {

@@ -1,6 +1,7 @@
 // The title, the running totals and the controls along the top.
 import icons { Icon }
 import ../rules/network { buoy }
+import ./crosshair
 import ./world
 
 pub view Masthead() {
@@ -25,7 +26,19 @@ pub view Masthead() {
           </button>
         }
       </div>
-      <p><b>"Tap"</b>" to drop an instrument. "<b>"Drag"</b>" to draw a patrol loop."</p>
+      <Hint/>
     </div>
   </header>
+}
+
+view Hint() {
+  <p class="hint">
+    if not crosshair.is_shown {
+      <b>"Tap"</b>" to drop an instrument. "<b>"Drag"</b>" to draw a patrol loop."
+    } else if crosshair.corners.is_empty() {
+      <b>"W A S D"</b>" aim. "<b>"Enter"</b>" drops or picks. "<b>"Space"</b>" starts a loop."
+    } else {
+      <b>"Space"</b>" lays a corner. "<b>"Enter"</b>" launches. "<b>"Esc"</b>" cancels."
+    }
+  </p>
 }

@@ -1,0 +1,66 @@
+// The keyboard's stand-in for a pointer. Enter taps where it is, and Space lays a corner of a loop,
+// which Enter then finishes.
+import shading { Vec2, vec2 }
+import widgets/shortcuts { Command }
+import ../picture/sketch { Sketch }
+import ./helm
+import ./world
+
+type Order = move(Vec2) | tap | lay_corner | abandon
+
+const commands: List<Command<Order>> = [
+  Command { id: :move(vec2(0, -1)), label: "Aim up", keys: "w" },
+  Command { id: :move(vec2(-1, 0)), label: "Aim left", keys: "a" },
+  Command { id: :move(vec2(0, 1)), label: "Aim down", keys: "s" },
+  Command { id: :move(vec2(1, 0)), label: "Aim right", keys: "d" },
+  Command { id: :tap, label: "Drop, pick or launch", keys: "enter" },
+  Command { id: :lay_corner, label: "Lay a corner of a loop", keys: "space" },
+  Command { id: :abandon, label: "Abandon the loop", keys: "escape" },
+]
+
+pub var is_shown = false
+pub var corners: List<Vec2> = []
+var listener = shortcuts.Listener()
+
+// It belongs to the window and not to the chart, so it stays in sight however the view changes.
+var from_middle = Vec2.zero()
+live pixel = (helm.sight.window / 2 + @from_middle).max(Vec2.zero()).min(helm.sight.window)
+live place = helm.sight.to_trench(F64(@pixel.x), F64(@pixel.y))
+
+pub fn show() { @is_shown = true }
+
+pub fn hide() { @is_shown = false }
+
+pub fn press(event: KeyEvent) {
+  order = @listener.press(event, commands) else return
+
+  // The first key only shows it, so that nothing is dropped unseen. Only a move repeats.
+  if not @is_shown { return show() }
+  if event.repeat and order is not :move(_) { return }
+  match order {
+    :move(way) => move(way)
+    :tap => tap()
+    :lay_corner => @corners.push(@place)
+    :abandon => @corners.clear()
+  }
+}
+
+fn move(way: Vec2) {
+  window = helm.sight.window
+  step = min(window.x, window.y) / 40
+  @from_middle = @pixel + way * step - window / 2
+}
+
+fn tap() {
+  if @corners.is_empty() { return world.tap(@place, world.craft_near(@place)) }
+  world.launch_along(@corners + [@place])
+  @corners.clear()
+}
+
+pub fn preview() -> Sketch { helm.guides_for(@corners + [@place], @place) }
+
+pub view Crosshair() {
+  if @is_shown {
+    <span class="crosshair" style.left="{@pixel.x}px" style.top="{@pixel.y}px"></span>
+  }
+}
