@@ -1,0 +1,47 @@
+import test_tabs { BoundingBox, BrowserTab, css, open_blank_tab, wait }
+
+with test_tabs
+
+// The chart is only fitted to the window if there's a GPU.
+fn open_sized(width: Int, height: Int) -> BrowserTab {
+  tab = open_blank_tab()
+  tab.add_gpu()
+  tab.set_gpu_drawing(false)
+  if width < 900 { tab.add_touch_screen() }
+  tab.resize(width, height)
+  tab.visit("/")
+  wait(50ms)
+  tab
+}
+
+fn overlap(a: BoundingBox, b: BoundingBox) -> Bool {
+  a.x < b.x + b.width and b.x < a.x + a.width and a.y < b.y + b.height and b.y < a.y + a.height
+}
+
+fn count_under_panels(tab: BrowserTab, target: Str) -> Int {
+  panels = tab.bounding_boxes(css(".panel"))
+  tab.bounding_boxes(target).count(box => panels.any(panel => overlap(panel, box)))
+}
+
+// Minnow has room for 24 copies, and its name is just below it.
+fn pick_minnow(tab: BrowserTab) {
+  name = tab.bounding_box(css(".name", text: "Minnow"))
+  tab.point_at(css("canvas"), name.x + name.width / 2.0, name.y)
+  tab.pointer_down()
+  tab.pointer_up()
+  expect tab.has_text(css(".inspector h2"), "Minnow holds")
+}
+
+test "in a small window, the wreck's question mark can be got out from under the inspector" {
+  set_time_limit(120s)
+  tab = open_sized(960, 600)
+  if tab.is_visible("Hide the panels") { tab.click("Hide the panels") }
+  expect count_under_panels(tab, css(".rumor")) == 0
+}
+
+test "on a phone held sideways, a craft's memory doesn't cover the speed buttons" {
+  set_time_limit(120s)
+  tab = open_sized(844, 340)
+  pick_minnow(tab)
+  expect count_under_panels(tab, css(".masthead button")) == 0
+}
