@@ -45,3 +45,27 @@ test "on a phone held sideways, a craft's memory doesn't cover the speed buttons
   pick_minnow(tab)
   expect count_under_panels(tab, css(".masthead button")) == 0
 }
+
+test "in any window, no panel covers a button, and the whole chart can be uncovered" {
+  set_time_limit(240s)
+  (width, height) = each((320, 560), (390, 750), (640, 320), (844, 340), (960, 600), (1920, 1000))
+  tab = open_sized(width, height)
+  controls = css("button:not(.panel button)")
+  expect count_under_panels(tab, controls) == 0
+  pick_minnow(tab)
+  expect count_under_panels(tab, controls) == 0
+  expect tab.bounding_boxes(css(".panel")).all(panel => panel.y >= 0.0)
+  buttons = tab.bounding_boxes(controls)
+  expect buttons.all(a => buttons.count(b => overlap(a, b)) == 1)
+
+  tab.click("Hide the panels")
+  expect tab.count(css(".panel")) == 0
+  tab.click("Show the panels")
+  expect tab.count(css(".panel")) == 2
+
+  // A craft that's picked has to be seen.
+  tab.click("Hide the panels")
+  pick_minnow(tab)
+  tab.click("Recall")
+  expect tab.is_visible("Taking its copies home to the buoy.")
+}
