@@ -11,6 +11,7 @@ and word of its delivery travels back down in gold, from carrier to carrier.
 - **Tap a craft** to see its memory, follow one of its readings, or recall it to the buoy.
 - Chart the question marks. Each of eleven discoveries makes the news.
 - Zoom with the wheel or a pinch, and pan with two fingers, a Shift-drag or the arrow keys.
+- Hide the panels with the button beside the zoom buttons. Picking a craft brings them back.
 - With a keyboard, Tab to the chart, and aim its crosshair with W, A, S and D. Enter taps there.
   Space lays each corner of a loop, and then Enter launches it or Escape abandons it.
 

@@ -42,7 +42,10 @@ canvas { position: fixed; inset: 0; width: 100%; height: 100%; touch-action: non
 .news small { font: 0.7rem var(--font-sans); white-space: nowrap; color: #98a0ab; }
 @keyframes breaking { from { color: var(--gold); text-shadow: 0 0 14px var(--gold); } }
 
-.inspector { right: 0.6rem; bottom: 3.6rem; }
+/* This matches the three zoom buttons, and goes beside them. */
+.panel-switch { position: fixed; right: 7.25rem; bottom: 0.5rem; width: 2rem; height: 2rem; min-width: 0; min-height: 0; padding: 0; }
+
+.inspector { right: 0.6rem; bottom: 3.6rem; max-height: calc(100dvh - 8rem); overflow-y: auto; }
 .inspector li { display: flex; align-items: center; gap: 0.3rem; }
 .inspector li span { flex: 1; }
 .inspector li b { width: 1.2em; text-align: right; }
@@ -56,9 +59,13 @@ canvas { position: fixed; inset: 0; width: 100%; height: 100%; touch-action: non
 .glow-3 { --glow: #b8ff5c; }
 .glow-4 { --glow: #b49bff; }
 
+@media (max-height: 480px) {
+  .inspector .muted, .news li + li { display: none; }
+}
+
 @media (max-width: 760px) {
   .panel { bottom: 0.4rem; width: calc(50vw - 0.6rem); padding: 0.5rem; font-size: 0.7rem; }
-  .inspector { right: 0.4rem; bottom: 4rem; }
+  .inspector { right: 0.4rem; bottom: 4rem; max-height: calc(100dvh - 11rem); }
   .panel .muted { display: none; }
   .news { left: 0.4rem; }
   .news li:first-child { font-size: 0.95rem; }

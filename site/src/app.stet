@@ -7,10 +7,10 @@ import extra/zoomable/buttons
 import widgets/toasts
 import ./page/crosshair { Crosshair }
 import ./page/helm
-import ./page/inspector { Inspector }
 import ./page/lens
 import ./page/masthead { Masthead }
-import ./page/news { Headlines, Lettering }
+import ./page/news { Lettering }
+import ./page/panels { Panels }
 import ./page/world
 
 var screen: HTMLCanvasElement? = none
@@ -51,8 +51,7 @@ view Page() {
     <Trench/>
     <Lettering/>
     <Masthead/>
-    <Headlines/>
-    <Inspector/>
+    <Panels/>
     <Crosshair/>
     <buttons.Buttons
       can_zoom_in={helm.sight.zoom < lens.most_zoom}

@@ -19,6 +19,7 @@ fn overlap(a: BoundingBox, b: BoundingBox) -> Bool {
 }
 
 fn count_under_panels(tab: BrowserTab, target: Str) -> Int {
+  if tab.count(css(".panel")) == 0 { return 0 }
   panels = tab.bounding_boxes(css(".panel"))
   tab.bounding_boxes(target).count(box => panels.any(panel => overlap(panel, box)))
 }
@@ -35,7 +36,7 @@ fn pick_minnow(tab: BrowserTab) {
 test "in a small window, the wreck's question mark can be got out from under the inspector" {
   set_time_limit(120s)
   tab = open_sized(960, 600)
-  if tab.is_visible("Hide the panels") { tab.click("Hide the panels") }
+  tab.click("Hide the panels")
   expect count_under_panels(tab, css(".rumor")) == 0
 }
 

@@ -18,6 +18,7 @@ pub var speed = 1
 var motes = Plankton()
 pub var selected: CarrierId? = none
 pub var followed: ReadingId? = none
+pub var shows_panels = true
 
 // The first screen should already have some color, and readings on the move.
 fn under_way() -> Expedition {
@@ -27,6 +28,8 @@ fn under_way() -> Expedition {
 }
 
 pub fn set_speed(times: Int) { @speed = times }
+
+pub fn toggle_panels() { @shows_panels = not @shows_panels }
 
 pub fn follow(id: ReadingId) {
   @followed = id
@@ -42,7 +45,9 @@ pub fn craft_near(at: Vec2) -> CarrierId? {
 
 pub fn tap(at: Vec2, craft: CarrierId?) {
   @selected = craft
-  if craft is none and @sea.drop_instrument(at) is none {
+  if craft is not none {
+    @shows_panels = true
+  } else if @sea.drop_instrument(at) is none {
     toasts.show("Every instrument is in the water. Tap one to recall it.")
   }
 }
