@@ -115,6 +115,13 @@ test "a browser with no GPU is told so" {
   expect tab.is_visible("This page needs WebGPU.")
 }
 
+test "before the first frame, the inspector agrees that readings are on the way" {
+  tab = open_blank_tab()
+  tab.visit("/")
+  expect tab.has_text(css(".totals"), "29 on the way")
+  expect tab.has_text(css(".inspector"), "Following reading")
+}
+
 test "a wonder is hidden until it's charted, and then it's drawn and makes the news" {
   set_time_limit(480s)
   tab = open_trench()
