@@ -17,7 +17,7 @@ pub var sea = under_way()
 pub var speed = 1
 var motes = Plankton()
 pub var selected: CarrierId? = none
-pub var followed: ReadingId? = none
+pub var followed = tracking.worth_following(@sea)
 pub var shows_panels = true
 
 // The first screen should already have some color, and readings on the move.
