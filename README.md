@@ -42,6 +42,7 @@ These are **proved** of the `Network` in site/src/rules, which no other module c
   copy is only discarded after word has come.
 - Word starts only when a copy is within range of the buoy, and passes only between carriers that
   are in range of each other. The buoy's count goes up by one for each delivery, and never otherwise.
+- A new carrier holds no copies and has no word. One only leaves within range of the buoy, empty.
 - A carrier moves at most once on each beat of the Network's clock, by at most 384 m, and the buoy
   never moves. That's **checked on every call** of `Network.move`, which panics at a jump, and it's
   proved that no method gets round the check.
@@ -52,7 +53,7 @@ patch colors no other.
 **Where the proofs stop.** The totals and the memories hold of any Network. The rules about change
 hold for each of its methods, including any that's added later, but not for a plain function in
 network.stet, or for code that replaces a whole Network or Chart. There's none today. Nothing is
-proved about who calls the methods, or about any number with a fraction.
+proved about who calls the methods, where a new carrier is put, or any number with a fraction.
 
 These are **only tested**:
 

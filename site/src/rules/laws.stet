@@ -7,7 +7,7 @@ pub spec fn are_near(a: Carrier, b: Carrier) -> Bool {
   (a.at.x - b.at.x) * (a.at.x - b.at.x) + (a.at.y - b.at.y) * (a.at.y - b.at.y) <= 80 * 80
 }
 
-spec fn held(network: Network, who: CarrierId, id: ReadingId) -> Int {
+pub spec fn held(network: Network, who: CarrierId, id: ReadingId) -> Int {
   carrier = network.carriers.get(who) else return 0
   carrier.copies.get(id) else 0
 }
@@ -94,7 +94,7 @@ pub spec fn permits_wait_for_word(before: Network, after: Network) -> Bool {
 }
 
 // Apart from the buoy, a carrier only learns what one within range of it knew already. It never
-// forgets, and a newcomer knows nothing.
+// forgets.
 pub spec fn word_travels_by_meeting(before: Network, after: Network) -> Bool {
   every who, listener in after.carriers {
     knew = before.carriers.get(who)?.heard else 0
@@ -154,6 +154,22 @@ pub spec fn carriers_never_jump(before: Network, after: Network) -> Bool {
       is_first_move = earlier.moved_at < before.now and carrier.moved_at == before.now
       has_stayed or (who != buoy and is_first_move and across * across + down * down <= 32 * 32)
     }
+  }
+}
+
+// A newcomer holds nothing and knows nothing, so neither copies nor word can appear with it.
+pub spec fn newcomers_start_empty(before: Network, after: Network) -> Bool {
+  every who, carrier in after.carriers {
+    before.carriers.has(who)
+      or (carrier.copies.size == 0 and carrier.heard == 0 and carrier.met_buoy_at == 0)
+  }
+}
+
+// A carrier is only hauled out within range of the buoy, and with nothing in its memory.
+pub spec fn carriers_leave_at_the_buoy(before: Network, after: Network) -> Bool {
+  every who, carrier in before.carriers {
+    after.carriers.has(who)
+      or (carrier.copies.size == 0 and are_near(carrier, before.carriers[buoy]))
   }
 }
 

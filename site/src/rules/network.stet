@@ -47,6 +47,8 @@ pub type Network {
   claim every method { laws.the_log_counts_deliveries(old self, self) }
   claim every method { laws.buoy_meetings_are_real(old self, self) }
   claim every method { laws.carriers_never_jump(old self, self) }
+  claim every method { laws.newcomers_start_empty(old self, self) }
+  claim every method { laws.carriers_leave_at_the_buoy(old self, self) }
   claim every method { laws.kinds_are_fixed(old self, self) }
 
 pub fn Network.new(buoy_at: Spot) -> Network {
@@ -92,7 +94,7 @@ pub fn Network.record(edit self, source: CarrierId, patch: Int) -> ReadingId? {
   require @carriers.has(source)
   claim (result is not none) == (old @carriers[source]).has_room()
   claim if result is some(id) {
-    @carriers[source].permits(id) == 8 and not (old @readings).has(id)
+    laws.held(self, source, id) == 8 and not (old @readings).has(id)
   }
 
   claim if result is some(id) {
@@ -112,20 +114,21 @@ pub fn Network.hand_over(edit self, giver: CarrierId, taker: CarrierId, id: Read
   require @carriers.has(giver) and @carriers.has(taker)
   spec from = old @carriers[giver]
   spec to = old @carriers[taker]
+  spec had = laws.held(old self, giver, id)
   spec can_take = old @are_in_range(giver, taker)
     and to.kind == :submersible
     and to.has_room()
     and not to.copies.has(id)
 
   // Permits are halved, and a last one goes to whichever has met the buoy more recently.
-  claim if can_take and from.permits(id) > 1 { result == from.permits(id) / 2 }
-  claim if can_take and from.permits(id) == 1 {
+  claim if can_take and had > 1 { result == had / 2 }
+  claim if can_take and had == 1 {
     result == (if to.met_buoy_at > from.met_buoy_at { 1 } else { 0 })
   }
 
   claim if not can_take { result == 0 }
-  claim @carriers[giver].permits(id) == from.permits(id) - result
-  claim @carriers[taker].permits(id) == to.permits(id) + result
+  claim laws.held(self, giver, id) == had - result
+  claim laws.held(self, taker, id) == laws.held(old self, taker, id) + result
 
   if not @are_in_range(giver, taker) { return 0 }
   given = @carriers[giver].offer(@carriers[taker], id)
