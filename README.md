@@ -21,12 +21,15 @@ It's written in Stet, and needs a browser with WebGPU.
     stet prove    # proves the rules
     stet test     # runs the tests
 
-## An open question
+## Open questions
 
-Should a reading get through any chain of loops that touch? Today it gets through four, but can
-stall in five or more, and sooner in a crowd. Three halvings leave a last permit, which by the
-brief's rule only moves to a more recent visitor of the buoy, and a deep loop has none. Nothing is
-lost: a recall brings such readings up, as does a loop that reaches the buoy. The rule is kept.
+**Should a reading get through any chain of loops that touch?** Three halvings leave a last permit,
+which by the brief's rule only moves to a more recent visitor of the buoy. A deep loop's last visit
+was its launch, so a chain of five stalls unless it's drawn from the bottom up, and a shorter one
+can stall in a crowd. Stalled copies then fill the submersibles, which can cut off an instrument
+that's only three loops down. Nothing is lost: a recall brings them up, as does a loop that reaches
+the buoy. The rule is kept, and the page warns of it. The alternative is to count a meeting with the
+buoy at second hand, so that last permits would find their way up.
 
 ## The rules
 
