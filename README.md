@@ -31,6 +31,10 @@ that's only three loops down. Nothing is lost: a recall brings them up, as does 
 the buoy. The rule is kept, and the page warns of it. The alternative is to count a meeting with the
 buoy at second hand, so that last permits would find their way up.
 
+**Should an expedition outlast its page?** The brief doesn't say, and today a reload loses every
+instrument, loop and discovery without warning. The alternative is to save them in the browser,
+which would also need a way to start over, and a rule for two tabs.
+
 ## The rules
 
 These are **proved** of the `Network` in site/src/rules, which no other module can write to:
@@ -66,10 +70,13 @@ These are **only tested**:
   in range do meet, only delivered readings color the chart, and a recall of the whole fleet brings
   every reading home. In sea/logbook.tests, an observer keeps its own books and compares them on
   every beat.
+- Two loops that touch relay a reading, even if their laps take the same time, and a recall ends
+  however busy the buoy is. Both are tried on generated fleets.
 - The picture. Plain tests look at what's sketched and shaded, and page tests read the GPU's
   pixels. Both look for each of the eleven discoveries by its colors and place, but not its shape.
 - The panels, and the controls: taps, drags, the wheel, a pinch, the keys and the buttons. A test
-  can only turn the wheel at the middle of the window.
+  can only turn the wheel at the middle of the window. The keys are compared with a pointer, and the
+  panels are measured in six sizes of window.
 
 It has only been run on Chromium's software GPU, so its frame rate on a real one isn't known.
 
@@ -80,11 +87,12 @@ It has only been run on Chromium's software GPU, so its frame rate on a real one
 - An instrument has room for 10 copies, and a submersible for 24. Nothing is ever pushed out, so a
   full instrument waits, and a submersible that's cut off stays full until it's met or recalled.
 - A submersible changes its pace after each minute without a trade, so that two whose loops touch
-  can't keep missing each other.
+  don't keep missing each other.
 - A recalled submersible takes copies on its way up, but none once it has docked at the buoy.
 - Range is 960 m, and rock doesn't block it. An instrument reads the patches within 1,800 m, over
   and over. Old patches fade a little, but never go back to gray.
-- There are 16 instruments and 12 submersibles. Nothing is saved when the page is closed.
+- There are 16 instruments and 12 submersibles.
+- A tap on the rock, the sky or the headlines drops an instrument in the water above or below it.
 
 ## The code
 
