@@ -32,7 +32,7 @@ pub view Masthead() {
 }
 
 view Hint() {
-  <p class="hint">
+  <p>
     if not crosshair.is_shown {
       <b>"Tap"</b>" to drop an instrument. "<b>"Drag"</b>" to draw a patrol loop."
     } else if crosshair.corners.is_empty() {
