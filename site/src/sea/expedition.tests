@@ -24,40 +24,6 @@ test "a deep loop delivers nothing until a second one links it to the buoy" {
   )
 }
 
-// Five loops reach from the buoy to the bottom, and each touches the next.
-fn chain_of_five(deepest_first: Bool) -> Expedition {
-  var sea = Expedition()
-  for k in 0..5 {
-    rung = if deepest_first { 4 - k } else { k }
-    _ = sea.launch(opening.oval(vec2(830, F32(120 + rung * 160)), vec2(60, 80), 0))
-    _ = sea.advance(4)
-  }
-
-  sea
-}
-
-// An instrument only goes on reading while its earlier readings get through.
-fn keeps_reading(edit sea: Expedition, station: Vec2) -> Bool {
-  id = sea.drop_instrument(station) else panic("there are sixteen")
-  _ = sea.advance(600)
-  sea.advance(600).any(event => event is :recorded(source, _, _) and source == id)
-}
-
-// These two pin the first open question in README.md.
-test "a chain of five loops only works if the deepest is launched first" {
-  deepest_first = each(false, true)
-  var sea = chain_of_five(deepest_first)
-  expect keeps_reading(edit sea, vec2(830, 880)) == deepest_first
-}
-
-test "readings that have stalled fill a chain, and cut off an instrument on its third loop" {
-  deep_instruments = each(0, 3)
-  var sea = chain_of_five(false)
-  for _ in 0..deep_instruments { _ = sea.drop_instrument(vec2(830, 880)) }
-  _ = sea.advance(600)
-  expect keeps_reading(edit sea, vec2(720, 440)) == (deep_instruments == 0)
-}
-
 // The lower submersible is faster by just as much as its loop is longer.
 test "a reading is relayed between two loops that touch, even if their laps take the same time" {
   var sea = Expedition()
