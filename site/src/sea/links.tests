@@ -1,8 +1,11 @@
 // An instrument that's linked to the buoy by loops that touch keeps getting its readings through.
-import shading { Vec2, vec2 }
+import math { tau }
+import random { Rng }
+import shading { Vec2, direction, vec2 }
 import ../rules/carrier { CarrierId, ReadingId }
 import ./expedition { Expedition }
 import ./opening
+import ./trench
 
 const minute = 60
 
@@ -53,4 +56,54 @@ test "three instruments at the end of a chain are heard, and so is one on its th
   var sea = chain_of_five(false)
   stations = List.filled(3, vec2(830, 880)) + [vec2(720, 440)]
   expect longest_silence(edit sea, stations, 30) < 10 * minute
+}
+
+data Ring { center: Vec2, radius: F32 }
+
+fn Ring.at(self, turns: F32) -> Vec2 { @center + direction(turns * tau) * @radius }
+
+fn Ring.is_afloat(self) -> Bool {
+  List.filled_by(24, k => @at(F32(k) / 24)).all(at => trench.in_open_water(at) == at)
+}
+
+// Round loops in open water. The first reaches the buoy, and each of the rest touches one of the
+// `choices` that came just before it. None crosses another, which would be a shortcut.
+fn touching_rings(edit rng: Rng, count: Int, choices: Int) -> List<Ring> {
+  var rings = List<Ring>(), misses = 0
+  while rings.size < count {
+    var beside = Ring { center: trench.hydrophone, radius: F32(rng.below(70)) }
+    if not rings.is_empty() {
+      beside = rings[rings.size - 1 - rng.below(min(choices, rings.size))]
+    }
+
+    radius = F32(50 + rng.below(51))
+    center = Ring { ..beside, radius: beside.radius + radius }.at(F32(rng.float()))
+    ring = Ring { center, radius }
+    is_clear = rings.all(other => (other.center - center).length() > other.radius + radius - 0.1)
+    if is_clear and ring.is_afloat() { rings.push(ring) } else { misses += 1 }
+
+    // A chain can run into a corner.
+    if misses == 1000 { (rings, misses) = ([], 0) }
+  }
+
+  rings
+}
+
+fn launched_in_any_order(edit rng: Rng, take rings: List<Ring>) -> Expedition {
+  var sea = Expedition()
+  rng.shuffle(edit rings)
+  for ring in rings {
+    launch(edit sea, ring.center, vec2(ring.radius, ring.radius))
+  }
+
+  sea
+}
+
+test "an instrument at the end of any chain is heard, whatever the order of launch" (seed: u32) {
+  set_time_limit(120s)
+  var rng = random.new(seed)
+  rings = touching_rings(edit rng, 12 - rng.below(8), choices: 1)
+  var sea = launched_in_any_order(edit rng, rings)
+  station = rings[rings.size - 1].at(F32(rng.float()))
+  expect longest_silence(edit sea, [station], 30) < 10 * minute
 }
