@@ -44,7 +44,7 @@ These are **proved** of the `Network` in site/src/rules, which no other module c
 - No carrier holds more copies than its memory has room for.
 - Permits change hands only between two carriers in range. A submersible that has room and no copy
   gets half of them, or a last one just when it has met the buoy more recently. Such a meeting
-  only counts within range.
+  only counts within range, and not while the carrier is marked as on its way out, as a new one is.
 - Until a carrier has word of the delivery, it keeps every permit that it doesn't hand on. So a
   copy is only discarded after word has come.
 - Word starts only when a copy is within range of the buoy, and passes only between carriers that
@@ -83,7 +83,9 @@ It has only been run on Chromium's software GPU, so its frame rate on a real one
 ## Where the brief was silent
 
 - Only a submersible takes copies, and only of readings that it doesn't hold. In a tie, a last
-  permit stays where it is. Being launched counts as meeting the buoy, and so does sinking past it.
+  permit stays where it is.
+- A meeting with the buoy counts once a craft has reached its loop or station, or has been recalled.
+  Being launched doesn't, and nor does passing the buoy on the way out.
 - An instrument has room for 10 copies, and a submersible for 24. Nothing is ever pushed out, so a
   full instrument waits, and a submersible that's cut off stays full until it's met or recalled.
 - A submersible changes its pace after each minute without a trade, so that two whose loops touch

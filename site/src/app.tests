@@ -316,12 +316,14 @@ test "a craft's memory lists each copy's permits, and 3× runs three times as fa
   expect tab.texts(css(".memory button")) == copies.keys().sorted().map(id => "{copies[id]}")
   expect tab.count(css(".memory > *")) == 24
 
-  // Limpet's loop doesn't reach the buoy, so this counts the seconds since its launch.
-  expect tab.is_visible("Met the buoy 99 s ago.")
+  // Limpet's loop doesn't reach the buoy, but Minnow's does.
+  expect tab.is_visible("Has never met the buoy.")
+  touch(tab, [sea.place_of(minnow)])
+  expect tab.is_visible("Met the buoy 8 s ago.")
   tab.set_frame_rate(4)
   tab.click("3×")
-  wait(2s)
-  expect tab.is_visible("Met the buoy 105 s ago.")
+  wait(1s)
+  expect tab.is_visible("Met the buoy 11 s ago.")
 }
 
 test "the copy that's picked is followed in the panel, and ringed in the picture" {
@@ -356,12 +358,12 @@ test "the latest headline comes first, and a hidden tab's expedition waits" {
     "A garden grows without the sun 4,800 m",
   ]
 
-  touch(tab, [twin().place_of(limpet)])
+  touch(tab, [twin().place_of(minnow)])
   tab.hide()
   wait(60s)
   tab.show()
   wait(500ms)
-  expect tab.is_visible("Met the buoy 100 s ago.")
+  expect tab.is_visible("Met the buoy 8 s ago.")
 }
 
 // The world only moves if there's a GPU, but these tests have no need of its pictures.

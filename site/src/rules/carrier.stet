@@ -31,12 +31,14 @@ pub fn Spot.is_within(self, distance: Int, other: Spot) -> Bool {
 
 // The buoy numbers its deliveries from 1, and carriers always pass on all that they've heard. So
 // one number says what a carrier knows: it has word of every delivery up to `heard`.
-// `met_buoy_at` and `moved_at` are beats of the network's clock, or 0 for never.
+// `met_buoy_at` and `moved_at` are beats of the network's clock, or 0 for never. A carrier is
+// outbound until it has reached its loop or station, or has been recalled.
 pub data Carrier {
   kind: Kind,
   at: Spot,
   copies: Map<ReadingId, Permits> = Map(),
   heard: Int = 0,
+  is_outbound: Bool = true,
   met_buoy_at: Int = 0,
   moved_at: Int = 0,
 }

@@ -136,11 +136,14 @@ spec fn is_delivered_between(before: Network, after: Network, id: ReadingId) -> 
   before.readings.get(id)?.delivery is none and after.readings.get(id)?.delivery is not none
 }
 
-// A carrier's date for its last meeting with the buoy is only ever set to now, beside the buoy.
+// A carrier's date for its last meeting with the buoy is only ever set to now, beside the buoy,
+// and never on its way out.
 pub spec fn buoy_meetings_are_real(before: Network, after: Network) -> Bool {
   after.now >= before.now and every who, carrier in after.carriers {
     if carrier.met_buoy_at != (before.carriers.get(who)?.met_buoy_at else 0) {
-      carrier.met_buoy_at == before.now and are_near(carrier, before.carriers[buoy])
+      carrier.met_buoy_at == before.now
+        and are_near(carrier, before.carriers[buoy])
+        and not carrier.is_outbound
     }
   }
 }
@@ -158,10 +161,14 @@ pub spec fn carriers_never_jump(before: Network, after: Network) -> Bool {
 }
 
 // A newcomer holds nothing and knows nothing, so neither copies nor word can appear with it.
+// It's on its way out, so being launched isn't a meeting with the buoy.
 pub spec fn newcomers_start_empty(before: Network, after: Network) -> Bool {
   every who, carrier in after.carriers {
     before.carriers.has(who)
-      or (carrier.copies.size == 0 and carrier.heard == 0 and carrier.met_buoy_at == 0)
+      or (carrier.copies.size == 0
+        and carrier.heard == 0
+        and carrier.met_buoy_at == 0
+        and carrier.is_outbound)
   }
 }
 

@@ -72,6 +72,14 @@ pub fn Network.join(edit self, kind: Kind, at: Spot) -> CarrierId {
   id
 }
 
+// From now on, its meetings with the buoy count.
+pub fn Network.end_outbound_leg(edit self, id: CarrierId) {
+  require @carriers.has(id)
+  claim not @carriers[id].is_outbound
+
+  @carriers[id].is_outbound = false
+}
+
 // A carrier can only be hauled out at the buoy, and only once its memory is empty.
 pub fn Network.leave(edit self, id: CarrierId) -> Bool {
   if not @are_in_range(id, buoy) or @carriers[id].copies.size > 0 { return false }
@@ -166,12 +174,16 @@ pub fn Network.tell(edit self, teller: CarrierId, listener: CarrierId) -> Bool {
     @carriers[listener].heard >= @carriers[teller].heard
   }
 
-  claim if teller == buoy and old @are_in_range(teller, listener) {
+  claim if teller == buoy
+      and old (@are_in_range(buoy, listener) and not @carriers[listener].is_outbound) {
     @carriers[listener].met_buoy_at == @now
   }
 
   if not @are_in_range(teller, listener) { return false }
-  if teller == buoy { @carriers[listener].met_buoy_at = @now }
+  if teller == buoy and not @carriers[listener].is_outbound {
+    @carriers[listener].met_buoy_at = @now
+  }
+
   if @carriers[teller].heard <= @carriers[listener].heard { return false }
   @carriers[listener].heard = @carriers[teller].heard
   true

@@ -64,6 +64,7 @@ test "an instrument fills up at 10 copies, and a submersible at 24" {
 }
 
 fn visit_buoy(edit network: Network, sub: CarrierId) {
+  network.end_outbound_leg(sub)
   travel(edit network, sub, Spot { x: 0, y: 10 })
   for id in network.carriers[sub].copies.keys() { _ = network.deliver(sub, id) }
   _ = network.tell(buoy, sub)

@@ -99,7 +99,10 @@ pub fn Expedition.advance(edit self, seconds: F32) -> List<Event> {
 
 fn Expedition.beat(edit self) -> List<Event> {
   @network.tick()
-  for craft in @fleet { @network.move(craft.id, spot(craft.at)) }
+  for craft in @fleet {
+    @network.move(craft.id, spot(craft.at))
+    if craft.stage != :outbound { @network.end_outbound_leg(craft.id) }
+  }
 
   var events = @take_readings()
   docked = @fleet.filter(craft => craft.is_home()).map(craft => craft.id)

@@ -24,6 +24,29 @@ test "a deep loop delivers nothing until a second one links it to the buoy" {
   )
 }
 
+fn have_met_the_buoy(sea: Expedition) -> List<Bool> {
+  sea.fleet.map(craft => sea.network.carriers[craft.id].met_buoy_at > 0)
+}
+
+test "passing the buoy only counts once a craft is on its loop or station, or has been recalled" {
+  var sea = Expedition()
+  for depth in [F32(100), 500] {
+    _ = sea.drop_instrument(vec2(800, depth))
+    _ = sea.launch(opening.oval(vec2(750, depth), vec2(50, 50), 0))
+  }
+
+  // All four are in range of the buoy, and on their way out.
+  _ = sea.advance(0.375)
+  expect have_met_the_buoy(sea) == [false, false, false, false]
+  var recalled = copy sea
+  for id in 3..=4 { recalled.recall(id) }
+  _ = recalled.advance(0.125)
+  expect have_met_the_buoy(recalled) == [false, false, true, true]
+
+  _ = sea.advance(60)
+  expect have_met_the_buoy(sea) == [true, true, false, false]
+}
+
 // The lower submersible is faster by just as much as its loop is longer.
 test "a reading is relayed between two loops that touch, even if their laps take the same time" {
   var sea = Expedition()

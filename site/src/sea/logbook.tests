@@ -77,7 +77,8 @@ fn Logbook.take_bearings(edit self) {
     at = @sea.place_of(id)
     expect (at - @carriers[id].at).length() <= 15.01 and trench.is_water(at)
     @carriers[id].at = at
-    if @are_near(id, buoy) { @carriers[id].met_buoy_at = @beat }
+    is_outbound = @sea.craft(id)?.stage == :outbound
+    if @are_near(id, buoy) and not is_outbound { @carriers[id].met_buoy_at = @beat }
   }
 }
 

@@ -58,7 +58,11 @@ test "the oldest reading goes first, even if it came aboard later" {
 // Each submersible is in range of its neighbors alone, and the first of the buoy.
 fn gets_through_a_chain_of(submersibles: Int) -> Bool {
   var network = Network(Spot { x: 0, y: 0 })
-  for k in 1..=submersibles { _ = network.join(:submersible, Spot { x: 0, y: k * 80 }) }
+  for k in 1..=submersibles {
+    sub = network.join(:submersible, Spot { x: 0, y: k * 80 })
+    network.end_outbound_leg(sub)
+  }
+
   instrument = network.join(:instrument, Spot { x: 0, y: submersibles * 80 + 80 })
   _ = network.record(instrument, 0)
   for _ in 0..100 { _ = beat(edit network) }

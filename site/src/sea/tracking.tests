@@ -12,7 +12,7 @@ test "a reading that one submersible has picked up is shared four and four" {
     == ["Instrument 1: 4", "Minnow: 4"]
   expect reading_status(sea, 1) == "Taken 54 s ago, and not yet delivered."
   expect sea.fleet.map(craft => craft_status(sea, craft))
-    == ["Has never met the buoy.", "Met the buoy 59 s ago."]
+    == ["Has never met the buoy.", "Has never met the buoy."]
 }
 
 test "every reading shows eight permits, and the one to follow is on its way if any is" {
