@@ -23,14 +23,6 @@ It's written in Stet, and needs a browser with WebGPU.
 
 ## Open questions
 
-**Should a reading get through any chain of loops that touch?** Three halvings leave a last permit,
-which by the brief's rule only moves to a more recent visitor of the buoy. A deep loop's last visit
-was its launch, so a chain of five stalls unless it's drawn from the bottom up, and a shorter one
-can stall in a crowd. Stalled copies then fill the submersibles, which can cut off an instrument
-that's only three loops down. Nothing is lost: a recall brings them up, as does a loop that reaches
-the buoy. The rule is kept, and the page warns of it. The alternative is to count a meeting with the
-buoy at second hand, so that last permits would find their way up.
-
 **Should an expedition outlast its page?** The brief doesn't say, and today a reload loses every
 instrument, loop and discovery without warning. The alternative is to save them in the browser,
 which would also need a way to start over, and a rule for two tabs.
@@ -43,13 +35,18 @@ These are **proved** of the `Network` in site/src/rules, which no other module c
   retired before it's delivered, and a retired one never comes back.
 - No carrier holds more copies than its memory has room for.
 - Permits change hands only between two carriers in range. A submersible that has room and no copy
-  gets half of them, or a last one just when it has met the buoy more recently. Such a meeting
-  only counts within range, and not while the carrier is marked as on its way out, as a new one is.
+  gets half of them, or a last one just when it has met the buoy more recently. If neither has ever
+  met it, it gets a last one just when it has the better sighting, as described below.
+- A meeting with the buoy only counts within range, and not while the carrier is marked as on its
+  way out, as a new one is.
+- Only a submersible has a sighting, and only swaps it for a better one. That's of its own meeting
+  with the buoy, or else a submersible in range had it already, through one hand fewer.
 - Until a carrier has word of the delivery, it keeps every permit that it doesn't hand on. So a
   copy is only discarded after word has come.
 - Word starts only when a copy is within range of the buoy, and passes only between carriers that
   are in range of each other. The buoy's count goes up by one for each delivery, and never otherwise.
-- A new carrier holds no copies and has no word. One only leaves within range of the buoy, empty.
+- A new carrier holds no copies, and has no word and no sighting. One only leaves within range of
+  the buoy, empty.
 - A carrier moves at most once on each beat of the Network's clock, by at most 384 m, and the buoy
   never moves. That's **checked on every call** of `Network.move`, which panics at a jump, and it's
   proved that no method gets round the check.
@@ -86,6 +83,12 @@ It has only been run on Chromium's software GPU, so its frame rate on a real one
   permit stays where it is.
 - A meeting with the buoy counts once a craft has reached its loop or station, or has been recalled.
   Being launched doesn't, and nor does passing the buoy on the way out.
+- Submersibles in range tell each other their *sighting*: the latest time at which, so far as they
+  know, any submersible met the buoy, and through how many hands that has come. Each keeps the
+  better one, which is the later, or for equal times the one through fewer hands. Any beats none.
+  Instruments neither keep nor pass one, and it isn't word of a delivery.
+- For a last permit, a carrier that has met the buoy beats one that never has. Between two that
+  never have, the better sighting wins.
 - An instrument has room for 10 copies, and a submersible for 24. Nothing is ever pushed out, so a
   full instrument waits, and a submersible that's cut off stays full until it's met or recalled.
 - A submersible changes its pace after each minute without a trade, so that two whose loops touch

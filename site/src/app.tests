@@ -128,6 +128,9 @@ test "a wonder is hidden until it's charted, and then it's drawn and makes the n
   mantle = vec2(1040, 440)
   expect is_gray(tab, mantle)
   expect tab.is_visible("3 of 11 discoveries") and tab.count(css(".rumor")) == 8
+  expect tab.texts(css(".news p")) == [
+    "Each ? hides another. Drop an instrument there, and link it to the buoy with loops that touch.",
+  ]
 
   touch(tab, [vec2(1000, 380)])
   touch(tab, [vec2(980, 330), vec2(800, 50)])

@@ -21,7 +21,7 @@ pub view Headlines() {
     </ul>
     <p class="muted">
       if @found.size < Wonder.all.size {
-        "Each ? hides another. Drop an instrument there, and link it to the buoy with loops that touch. Long chains can stall."
+        "Each ? hides another. Drop an instrument there, and link it to the buoy with loops that touch."
       } else {
         "Everything is found. Can you color in the rest?"
       }

@@ -29,6 +29,17 @@ pub fn Spot.is_within(self, distance: Int, other: Spot) -> Bool {
   across * across + down * down <= distance * distance
 }
 
+// What a submersible knows of the buoy: that some submersible met it on this beat. That has come
+// through `hands` others, or none if the meeting was its own. It isn't word of a delivery.
+pub data Sighting { beat: Int, hands: Int }
+
+// A later sighting is better, and then one that came through fewer hands. Any is better than none.
+pub fn is_better(sighting: Sighting?, other: Sighting?) -> Bool {
+  ours = sighting else return false
+  theirs = other else return true
+  ours.beat > theirs.beat or (ours.beat == theirs.beat and ours.hands < theirs.hands)
+}
+
 // The buoy numbers its deliveries from 1, and carriers always pass on all that they've heard. So
 // one number says what a carrier knows: it has word of every delivery up to `heard`.
 // `met_buoy_at` and `moved_at` are beats of the network's clock, or 0 for never. A carrier is
@@ -40,6 +51,7 @@ pub data Carrier {
   heard: Int = 0,
   is_outbound: Bool = true,
   met_buoy_at: Int = 0,
+  sighting: Sighting? = none,
   moved_at: Int = 0,
 }
 
@@ -56,11 +68,18 @@ pub fn Carrier.has_room(self) -> Bool {
   @copies.size < @kind.memory
 }
 
+// A last permit goes to whichever has met the buoy more recently. Sightings only decide between two
+// that never have.
+fn Carrier.is_closer_to_the_buoy(self, other: Carrier) -> Bool {
+  if @met_buoy_at == 0 and other.met_buoy_at == 0 { return is_better(@sighting, other.sighting) }
+  @met_buoy_at > other.met_buoy_at
+}
+
 // How many of its permits for a reading this carrier would hand to another. Only a submersible
 // takes any, since an instrument keeps its memory for its own readings.
 pub fn Carrier.offer(self, taker: Carrier, reading: ReadingId) -> Int {
   if taker.kind != :submersible or not taker.has_room() or taker.copies.has(reading) { return 0 }
 
   held = @permits(reading)
-  if held == 1 and taker.met_buoy_at > @met_buoy_at { 1 } else { held / 2 }
+  if held == 1 and taker.is_closer_to_the_buoy(self) { 1 } else { held / 2 }
 }

@@ -16,6 +16,26 @@ pub spec fn has_word(carrier: Carrier, reading: Reading) -> Bool {
   reading.delivery is some(number) and number <= carrier.heard
 }
 
+// It knows a later time, or the same time through fewer hands. Any time beats none.
+spec fn knows_better(carrier: Carrier, other: Carrier) -> Bool {
+  match (carrier.sighting, other.sighting) {
+    (none, _) => false
+    (some(_), none) => true
+    (some(a), some(b)) => if a.beat == b.beat { a.hands < b.hands } else { a.beat > b.beat }
+  }
+}
+
+// Whichever has met the buoy more recently wins, and one that has met it beats one that never has.
+// Between two that never have, the one that knows better wins. In a tie, the permit stays.
+pub spec fn wins_last_permit(taker: Carrier, giver: Carrier) -> Bool {
+  match (taker.met_buoy_at > 0, giver.met_buoy_at > 0) {
+    (true, true) => taker.met_buoy_at > giver.met_buoy_at
+    (true, false) => true
+    (false, true) => false
+    (false, false) => knows_better(taker, giver)
+  }
+}
+
 // Whatever permits a carrier gains, a carrier within range of it has lost.
 pub spec fn trades_are_in_range(before: Network, after: Network) -> Bool {
   every id, _ in before.readings {
@@ -29,7 +49,7 @@ pub spec fn trades_are_in_range(before: Network, after: Network) -> Bool {
 }
 
 // Permits only change hands between two carriers that are in range. The taker is a submersible with
-// no copy, and gets half of them, or a last one if it has met the buoy more recently.
+// no copy, and gets half of them, or a last one if it wins that.
 pub spec fn trades_divide_permits(before: Network, after: Network) -> Bool {
   every id, _ in before.readings {
     every who, taker in after.carriers {
@@ -38,7 +58,7 @@ pub spec fn trades_divide_permits(before: Network, after: Network) -> Bool {
           and taker.kind == :submersible
           and any other, giver in before.carriers {
             had = held(before, other, id)
-            share = if had == 1 and taker.met_buoy_at > giver.met_buoy_at { 1 } else { had / 2 }
+            share = if had == 1 and wins_last_permit(taker, giver) { 1 } else { had / 2 }
             are_near(giver, taker)
               and held(after, who, id) == share
               and held(after, other, id) == had - share
@@ -148,6 +168,29 @@ pub spec fn buoy_meetings_are_real(before: Network, after: Network) -> Bool {
   }
 }
 
+// A sighting only ever gives way to a better one. That's of the submersible's own meeting with the
+// buoy, or else it's what a submersible within range knew already, through one more hand.
+pub spec fn sightings_travel_by_meeting(before: Network, after: Network) -> Bool {
+  every who, listener in after.carriers {
+    if before.carriers.get(who) is some(earlier) and listener.sighting != earlier.sighting {
+      (beat, hands) = (listener.sighting?.beat else 0, listener.sighting?.hands else 0)
+      is_its_own = hands == 0
+        and beat == before.now
+        and are_near(listener, before.carriers[buoy])
+        and not listener.is_outbound
+      was_told = any other, teller in before.carriers {
+        other != who
+          and teller.kind == :submersible
+          and are_near(teller, listener)
+          and teller.sighting?.beat == beat
+          and teller.sighting?.hands == hands - 1
+      }
+
+      knows_better(listener, earlier) and (is_its_own or was_told)
+    }
+  }
+}
+
 // A carrier moves at most once on each beat, and then no more than 384 m. The buoy never moves.
 pub spec fn carriers_never_jump(before: Network, after: Network) -> Bool {
   every who, carrier in after.carriers {
@@ -168,6 +211,7 @@ pub spec fn newcomers_start_empty(before: Network, after: Network) -> Bool {
       or (carrier.copies.size == 0
         and carrier.heard == 0
         and carrier.met_buoy_at == 0
+        and carrier.sighting is none
         and carrier.is_outbound)
   }
 }

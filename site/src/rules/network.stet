@@ -1,6 +1,8 @@
 // Who holds which readings, and who has heard of their delivery. Other modules can only change a
 // Network through these methods, so its claims hold whatever the rest of the world does.
-import ./carrier { Carrier, CarrierId, Kind, ReadingId, Spot, allowance, range, stride }
+import ./carrier {
+  Carrier, CarrierId, Kind, ReadingId, Sighting, Spot, allowance, is_better, range, stride,
+}
 import ./laws
 
 pub const buoy: CarrierId = 0
@@ -37,6 +39,14 @@ pub type Network {
     and every _, carrier in @carriers { 0 <= carrier.heard <= @carriers[buoy].heard }
   // No reading is ever lost: until it's delivered, all eight of its permits are still held.
   claim every _, reading in @readings { reading.delivery is not none or reading.retired == 0 }
+  // Only a submersible knows when another met the buoy, and nobody knows of a meeting yet to come.
+  claim every _, carrier in @carriers {
+    0 <= carrier.met_buoy_at <= @now
+      and if carrier.sighting is some(sighting) {
+        carrier.kind == :submersible and sighting.beat <= @now and sighting.hands >= 0
+      }
+  }
+  claim @now >= 1
   claim every method { laws.trades_are_in_range(old self, self) }
   claim every method { laws.trades_divide_permits(old self, self) }
   claim every method { laws.readings_start_whole(old self, self) }
@@ -46,6 +56,7 @@ pub type Network {
   claim every method { laws.word_starts_at_the_buoy(old self, self) }
   claim every method { laws.the_log_counts_deliveries(old self, self) }
   claim every method { laws.buoy_meetings_are_real(old self, self) }
+  claim every method { laws.sightings_travel_by_meeting(old self, self) }
   claim every method { laws.carriers_never_jump(old self, self) }
   claim every method { laws.newcomers_start_empty(old self, self) }
   claim every method { laws.carriers_leave_at_the_buoy(old self, self) }
@@ -128,10 +139,10 @@ pub fn Network.hand_over(edit self, giver: CarrierId, taker: CarrierId, id: Read
     and to.has_room()
     and not to.copies.has(id)
 
-  // Permits are halved, and a last one goes to whichever has met the buoy more recently.
+  // Permits are halved, and a last one only goes toward the buoy.
   claim if can_take and had > 1 { result == had / 2 }
   claim if can_take and had == 1 {
-    result == (if to.met_buoy_at > from.met_buoy_at { 1 } else { 0 })
+    result == (if laws.wins_last_permit(to, from) { 1 } else { 0 })
   }
 
   claim if not can_take { result == 0 }
@@ -174,19 +185,41 @@ pub fn Network.tell(edit self, teller: CarrierId, listener: CarrierId) -> Bool {
     @carriers[listener].heard >= @carriers[teller].heard
   }
 
-  claim if teller == buoy
-      and old (@are_in_range(buoy, listener) and not @carriers[listener].is_outbound) {
-    @carriers[listener].met_buoy_at == @now
-  }
-
   if not @are_in_range(teller, listener) { return false }
-  if teller == buoy and not @carriers[listener].is_outbound {
-    @carriers[listener].met_buoy_at = @now
-  }
-
   if @carriers[teller].heard <= @carriers[listener].heard { return false }
   @carriers[listener].heard = @carriers[teller].heard
   true
+}
+
+// Dates a meeting with the buoy, if the visitor is in range of it and isn't on its way out.
+pub fn Network.meet_buoy(edit self, visitor: CarrierId) {
+  require @carriers.has(visitor)
+  spec counts = old (@are_in_range(visitor, buoy) and not @carriers[visitor].is_outbound)
+  claim if counts { @carriers[visitor].met_buoy_at == @now }
+  claim if counts and @carriers[visitor].kind == :submersible {
+    @carriers[visitor].sighting == Sighting { beat: @now, hands: 0 }
+  }
+
+  if not @are_in_range(visitor, buoy) or @carriers[visitor].is_outbound { return }
+  @carriers[visitor].met_buoy_at = @now
+  if @carriers[visitor].kind == :submersible {
+    @carriers[visitor].sighting = Sighting { beat: @now, hands: 0 }
+  }
+}
+
+// Passes on the teller's sighting, through one more hand, to a submersible that has none as good.
+pub fn Network.share_sighting(edit self, teller: CarrierId, listener: CarrierId) {
+  require @carriers.has(teller) and @carriers.has(listener)
+  spec can_hear = old (@are_in_range(teller, listener) and @carriers[listener].kind == :submersible)
+  claim if can_hear and (old @carriers[teller]).sighting is some(told) {
+    @carriers[listener].sighting is some(kept)
+      and (kept.beat > told.beat or (kept.beat == told.beat and kept.hands <= told.hands + 1))
+  }
+
+  told = @carriers[teller].sighting else return
+  if @carriers[listener].kind != :submersible or not @are_in_range(teller, listener) { return }
+  heard = Sighting { beat: told.beat, hands: told.hands + 1 }
+  if is_better(heard, @carriers[listener].sighting) { @carriers[listener].sighting = heard }
 }
 
 pub fn Network.has_word(self, holder: CarrierId, id: ReadingId) -> Bool {

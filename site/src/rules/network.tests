@@ -67,6 +67,7 @@ fn visit_buoy(edit network: Network, sub: CarrierId) {
   network.end_outbound_leg(sub)
   travel(edit network, sub, Spot { x: 0, y: 10 })
   for id in network.carriers[sub].copies.keys() { _ = network.deliver(sub, id) }
+  network.meet_buoy(sub)
   _ = network.tell(buoy, sub)
 }
 

@@ -16,7 +16,14 @@ data Entry {
   permits: Map<ReadingId, Int> = Map(),
   word: Set<ReadingId> = Set(),
   met_buoy_at: Int = 0,
+  sighting: Rank = no_sighting,
 }
+
+// The beat of a sighting, and minus the hands that it came through, so that a better one is
+// greater.
+type Rank = (Int, Int)
+
+const no_sighting: Rank = (0, 0)
 
 type Logbook {
   sea: Expedition = Expedition(),
@@ -56,7 +63,8 @@ fn Logbook.share(self, giver: CarrierId, taker: CarrierId, id: ReadingId) -> Int
   is_docked = @sea.craft(taker)?.is_home() else true
   if not can_take or is_docked or from.word.has(id) { return 0 }
   if from.permits[id] > 1 { return from.permits[id] / 2 }
-  if to.met_buoy_at > from.met_buoy_at { 1 } else { 0 }
+  if to.met_buoy_at > from.met_buoy_at { return 1 }
+  if from.met_buoy_at == 0 and to.sighting > from.sighting { 1 } else { 0 }
 }
 
 fn Logbook.watch(edit self, seconds: Int) {
@@ -64,6 +72,7 @@ fn Logbook.watch(edit self, seconds: Int) {
     events = @sea.advance(0.125)
     @beat += 1
     @take_bearings()
+    @pass_sightings_round()
     before = copy @carriers
     for event in events { @enter(event) }
     @expect_no_missed_meeting(before, events)
@@ -78,7 +87,41 @@ fn Logbook.take_bearings(edit self) {
     expect (at - @carriers[id].at).length() <= 15.01 and trench.is_water(at)
     @carriers[id].at = at
     is_outbound = @sea.craft(id)?.stage == :outbound
-    if @are_near(id, buoy) and not is_outbound { @carriers[id].met_buoy_at = @beat }
+    if @are_near(id, buoy) and not is_outbound {
+      @carriers[id].met_buoy_at = @beat
+      if @carriers[id].memory == 24 { @carriers[id].sighting = (@beat, 0) }
+    }
+  }
+}
+
+// What each carrier knows once every submersible has told its neighbors what it knew.
+fn Logbook.retold(self, known: Map<CarrierId, Rank>) -> Map<CarrierId, Rank> {
+  var after = copy known
+  for teller, (beat, nearness) in known {
+    if beat == 0 { continue }
+    for listener, entry in @carriers {
+      if entry.memory == 24
+          and @are_near(teller, listener)
+          and (beat, nearness - 1) > after[listener] {
+        after[listener] = (beat, nearness - 1)
+      }
+    }
+  }
+
+  after
+}
+
+// On one beat a sighting goes at least one step, and at most as far as there are submersibles in
+// range of each other. In between, it depends on who spoke first, so the Network's answer stands.
+fn Logbook.pass_sightings_round(edit self) {
+  least = @retold(Map.of(@carriers.keys(), id => (id, @carriers[id].sighting)))
+  var most = copy least
+  while @retold(most) != most { most = @retold(most) }
+  for id in @carriers.keys() {
+    carrier = @sea.network.carriers.get(id) else continue
+    known = carrier.sighting.map(sighting => (sighting.beat, -sighting.hands)) else no_sighting
+    expect least[id] <= known <= most[id]
+    @carriers[id].sighting = known
   }
 }
 

@@ -14,7 +14,9 @@ pub type Event =
 // `docked` at the buoy take no more copies, or a busy neighbor could keep them from ever emptying.
 pub fn hold(edit network: Network, edit events: List<Event>, docked: [CarrierId] = []) {
   pairs = pairs_in_range(network)
+  for visitor in network.carriers.keys() { network.meet_buoy(visitor) }
   for (teller, listener) in pairs {
+    network.share_sighting(teller, listener)
     if network.tell(teller, listener) { events.push(:told(teller, listener)) }
   }
 
