@@ -58,6 +58,29 @@ test "three instruments at the end of a chain are heard, and so is one on its th
   expect longest_silence(edit sea, stations, 30) < 10 * minute
 }
 
+test "an instrument on a lower loop is heard, though eight crowd the upper one" {
+  set_time_limit(120s)
+  var sea = Expedition()
+  for y in [F32(255), 645] { launch(edit sea, vec2(830, y), vec2(50, 210)) }
+  for x in [F32(760), 900] {
+    for y in [F32(255), 263, 271, 279] { _ = drop(edit sea, vec2(x, y)) }
+  }
+
+  _ = sea.advance(60)
+  ninth = drop(edit sea, vec2(835, 860))
+  var taken = List<ReadingId>(), delivered = List<ReadingId>()
+  for minutes in 1..=20 {
+    for event in sea.advance(60) {
+      if event is :recorded(source, id, _) and source == ninth { taken.push(id) }
+      if event is :delivered(_, id, _) and taken.has(id) { delivered.push(id) }
+    }
+
+    if minutes == 5 { expect delivered.has(taken[0]) }
+  }
+
+  expect delivered.size >= 5
+}
+
 data Ring { center: Vec2, radius: F32 }
 
 fn Ring.at(self, turns: F32) -> Vec2 { @center + direction(turns * tau) * @radius }
