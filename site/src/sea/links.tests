@@ -90,8 +90,8 @@ fn Ring.is_afloat(self) -> Bool {
 }
 
 // Round loops in open water. The first reaches the buoy, and each of the rest touches one of the
-// `choices` that came just before it. None crosses another, which would be a shortcut.
-fn touching_rings(edit rng: Rng, count: Int, choices: Int) -> List<Ring> {
+// `choices` that came just before it. Loops that cross make shortcuts, but also bigger crowds.
+fn touching_rings(edit rng: Rng, count: Int, choices: Int, may_cross: Bool = false) -> List<Ring> {
   var rings = List<Ring>(), misses = 0
   while rings.size < count {
     var beside = Ring { center: trench.hydrophone, radius: F32(rng.below(70)) }
@@ -103,7 +103,7 @@ fn touching_rings(edit rng: Rng, count: Int, choices: Int) -> List<Ring> {
     center = Ring { ..beside, radius: beside.radius + radius }.at(F32(rng.float()))
     ring = Ring { center, radius }
     is_clear = rings.all(other => (other.center - center).length() > other.radius + radius - 0.1)
-    if is_clear and ring.is_afloat() { rings.push(ring) } else { misses += 1 }
+    if (may_cross or is_clear) and ring.is_afloat() { rings.push(ring) } else { misses += 1 }
 
     // A chain can run into a corner.
     if misses == 1000 { (rings, misses) = ([], 0) }
@@ -129,4 +129,19 @@ test "an instrument at the end of any chain is heard, whatever the order of laun
   var sea = launched_in_any_order(edit rng, rings)
   station = rings[rings.size - 1].at(F32(rng.float()))
   expect longest_silence(edit sea, [station], 30) < 10 * minute
+}
+
+fn longest_silence_in_a_full_fleet(seed: Int) -> Int {
+  var rng = random.new(seed)
+  choices = [1, 3, 12][rng.below(3)]
+  may_cross = rng.chance(0.3)
+  rings = touching_rings(edit rng, 12, choices, may_cross: may_cross)
+  var sea = launched_in_any_order(edit rng, rings)
+  stations = List.filled_by(16, _ => rings[rng.below(12)].at(F32(rng.float())))
+  longest_silence(edit sea, stations, 30)
+}
+
+test "in any branching fleet, each of sixteen instruments is heard every ten minutes" (seed: u32) {
+  set_time_limit(120s)
+  expect longest_silence_in_a_full_fleet(seed) < 10 * minute
 }
