@@ -34,9 +34,12 @@ These are **proved** of the `Network` in site/src/rules, which no other module c
 - A reading's permits, held or retired, always total eight. All eight start at its source, none is
   retired before it's delivered, and a retired one never comes back.
 - No carrier holds more copies than its memory has room for.
-- Permits change hands only between two carriers in range. A submersible that has room and no copy
-  gets half of them, or a last one just when it has met the buoy more recently. If neither has ever
-  met it, it gets a last one just when it has the better sighting, as described below.
+- A submersible has a place for a copy from a source that's new to it whenever it has room. It has
+  one for a further copy just when that leaves a place free for each instrument whose readings it
+  holds none of. It takes no copy that it has no place for, and pushes nothing out.
+- Permits change hands only between two carriers in range. A submersible that has a place and no
+  copy gets half of them, or a last one just when it has met the buoy more recently. If neither has
+  ever met it, it gets a last one just when it has the better sighting, as described below.
 - A meeting with the buoy only counts within range, and not while the carrier is marked as on its
   way out, as a new one is.
 - Only a submersible has a sighting, and only swaps it for a better one. That's of its own meeting
@@ -91,6 +94,10 @@ It has only been run on Chromium's software GPU, so its frame rate on a real one
   never have, the better sighting wins.
 - An instrument has room for 10 copies, and a submersible for 24. Nothing is ever pushed out, so a
   full instrument waits, and a submersible that's cut off stays full until it's met or recalled.
+- A submersible keeps one place free for each instrument in the water whose readings it holds none
+  of. A copy's source is the instrument that took the reading, whoever hands it over. A source
+  that's new to it only needs room, even if that instrument has since been hauled out. An instrument
+  that's dropped later waits for a place to come free.
 - A submersible changes its pace after each minute without a trade, so that two whose loops touch
   don't keep missing each other.
 - A recalled submersible takes copies on its way up, but none once it has docked at the buoy.

@@ -36,6 +36,30 @@ pub spec fn wins_last_permit(taker: Carrier, giver: Carrier) -> Bool {
   }
 }
 
+spec fn holds_any_from(network: Network, carrier: Carrier, source: CarrierId) -> Bool {
+  any id, _ in carrier.copies { network.readings.get(id)?.source == source }
+}
+
+// One place is kept for each instrument in the water whose readings it holds none of.
+spec fn places_kept(network: Network, carrier: Carrier) -> Int {
+  network.carriers.count(
+    (id, other) => other.kind == :instrument and not holds_any_from(network, carrier, id)
+  )
+}
+
+// A copy from a source that's new to a submersible only needs room. After any other, the places
+// that it keeps have to be free still.
+pub spec fn has_a_place_for(network: Network, taker: Carrier, id: ReadingId) -> Bool {
+  reading = network.readings.get(id) else return false
+  kept = if holds_any_from(network, taker, reading.source) {
+    places_kept(network, taker)
+  } else {
+    0
+  }
+
+  taker.copies.size + 1 + kept <= 24
+}
+
 // Whatever permits a carrier gains, a carrier within range of it has lost.
 pub spec fn trades_are_in_range(before: Network, after: Network) -> Bool {
   every id, _ in before.readings {
@@ -66,6 +90,19 @@ pub spec fn trades_divide_permits(before: Network, after: Network) -> Bool {
                 third == who or third == other or held(after, third, id) == held(before, third, id)
               }
           }
+      }
+    }
+  }
+}
+
+// A submersible takes one copy at a time, into a place that it has for it, and pushes nothing out.
+pub spec fn trades_leave_places_free(before: Network, after: Network) -> Bool {
+  every id, _ in before.readings {
+    every who, taker in before.carriers {
+      if held(after, who, id) > held(before, who, id) {
+        has_a_place_for(before, taker, id) and every other, _ in after.readings {
+          other == id or held(after, who, other) == held(before, who, other)
+        }
       }
     }
   }

@@ -49,6 +49,7 @@ pub type Network {
   claim @now >= 1
   claim every method { laws.trades_are_in_range(old self, self) }
   claim every method { laws.trades_divide_permits(old self, self) }
+  claim every method { laws.trades_leave_places_free(old self, self) }
   claim every method { laws.readings_start_whole(old self, self) }
   claim every method { laws.copies_wait_for_word(old self, self) }
   claim every method { laws.permits_wait_for_word(old self, self) }
@@ -128,6 +129,18 @@ pub fn Network.record(edit self, source: CarrierId, patch: Int) -> ReadingId? {
   id
 }
 
+// A submersible keeps a place free for each instrument whose readings it holds none of, so that a
+// crowd can't shut one out. Only a copy from a source that's new to it may take such a place.
+fn Network.can_spare_a_place(self, taker: CarrierId, source: CarrierId) -> Bool {
+  holder = @carriers[taker]
+  var sources = Set<CarrierId>()
+  for id, _ in holder.copies { sources.add(@readings[id].source) }
+
+  if not sources.has(source) { return true }
+  kept = @carriers.count((id, other) => other.kind == :instrument and not sources.has(id))
+  holder.copies.size + kept < holder.kind.memory
+}
+
 // Hands over some of a reading's permits with a copy, and returns how many that was.
 pub fn Network.hand_over(edit self, giver: CarrierId, taker: CarrierId, id: ReadingId) -> Int {
   require @carriers.has(giver) and @carriers.has(taker)
@@ -138,6 +151,7 @@ pub fn Network.hand_over(edit self, giver: CarrierId, taker: CarrierId, id: Read
     and to.kind == :submersible
     and to.has_room()
     and not to.copies.has(id)
+    and laws.has_a_place_for(old self, to, id)
 
   // Permits are halved, and a last one only goes toward the buoy.
   claim if can_take and had > 1 { result == had / 2 }
@@ -151,7 +165,7 @@ pub fn Network.hand_over(edit self, giver: CarrierId, taker: CarrierId, id: Read
 
   if not @are_in_range(giver, taker) { return 0 }
   given = @carriers[giver].offer(@carriers[taker], id)
-  if given == 0 { return 0 }
+  if given == 0 or not @can_spare_a_place(taker, @readings[id].source) { return 0 }
 
   kept = @carriers[giver].permits(id) - given
   if kept == 0 {

@@ -63,6 +63,54 @@ test "an instrument fills up at 10 copies, and a submersible at 24" {
   expect network.carriers[sub].copies.size == 24
 }
 
+// Fills an instrument's memory, and returns how many of its readings the submersible then takes.
+fn offer_ten(edit network: Network, instrument: CarrierId, sub: CarrierId) -> Int {
+  var taken = 0
+  while network.record(instrument, 0) is some(reading) {
+    if network.hand_over(instrument, sub, reading) > 0 { taken += 1 }
+  }
+
+  taken
+}
+
+test "a submersible keeps a place for each instrument whose readings it holds none of" {
+  var network = Network(Spot { x: 0, y: 0 })
+  sub = network.join(:submersible, deep)
+  instruments = List.filled_by(16, _ => network.join(:instrument, deep))
+  for k, instrument in instruments {
+    expect offer_ten(edit network, instrument, sub) == if k == 0 { 9 } else { 1 }
+  }
+}
+
+test "a copy's source is the instrument that took the reading, whoever hands it over" {
+  var network = Network(Spot { x: 0, y: 0 })
+  sub = network.join(:submersible, deep)
+  relay = network.join(:submersible, deep)
+  instruments = List.filled_by(16, _ => network.join(:instrument, deep))
+  expect offer_ten(edit network, instruments[0], sub) == 9
+  expect offer_ten(edit network, instruments[1], relay) == 9
+
+  // The relay has nine readings of one source, and the submersible a place for just one.
+  readings = network.carriers[relay].copies.keys()
+  expect readings.map(id => network.hand_over(relay, sub, id)) == [2] + List.filled(8, 0)
+}
+
+test "nothing is pushed out for an instrument that's dropped later, which gets what room is left" {
+  var network = Network(Spot { x: 0, y: 0 })
+  sub = network.join(:submersible, deep)
+  for expected in [10, 10] {
+    instrument = network.join(:instrument, deep)
+    expect offer_ten(edit network, instrument, sub) == expected
+  }
+
+  latecomers = List.filled_by(6, _ => network.join(:instrument, deep))
+  for k, instrument in latecomers {
+    expect offer_ten(edit network, instrument, sub) == if k < 4 { 1 } else { 0 }
+  }
+
+  expect network.carriers[sub].copies.keys()[..20] == List.filled_by(20, k => k + 1)
+}
+
 fn visit_buoy(edit network: Network, sub: CarrierId) {
   network.end_outbound_leg(sub)
   travel(edit network, sub, Spot { x: 0, y: 10 })

@@ -30,6 +30,7 @@ type Logbook {
   beat: Int = 1,
   carriers: Map<CarrierId, Entry> = Map(),
   patches: Map<ReadingId, Int> = Map(),
+  sources: Map<ReadingId, CarrierId> = Map(),
   charted: Set<Int> = Set(),
 }
 
@@ -56,12 +57,25 @@ fn Logbook.are_near(self, a: CarrierId, b: CarrierId) -> Bool {
   a != b and (rounded(@carriers[a].at) - rounded(@carriers[b].at)).length_squared() <= 80 * 80
 }
 
+fn Logbook.places_kept(self, holder: Entry) -> Int {
+  aboard = holder.permits.keys().map(id => @sources[id])
+  @carriers.count((other, entry) => entry.memory == 10 and not aboard.has(other))
+}
+
+// With the copy aboard, there's still a place for each instrument that the taker holds nothing of.
+// A source that's new to it needn't wait for that.
+fn Logbook.leaves_places_free(self, taker: Entry, id: ReadingId) -> Bool {
+  is_new = taker.permits.all((held, _) => @sources[held] != @sources[id])
+  is_new or 24 - (taker.permits.size + 1) >= @places_kept(taker)
+}
+
 // The permits that the rules would have one carrier hand to another.
 fn Logbook.share(self, giver: CarrierId, taker: CarrierId, id: ReadingId) -> Int {
   (from, to) = (@carriers[giver], @carriers[taker])
   can_take = to.memory == 24 and to.permits.size < 24 and not to.permits.has(id)
   is_docked = @sea.craft(taker)?.is_home() else true
   if not can_take or is_docked or from.word.has(id) { return 0 }
+  if not @leaves_places_free(to, id) { return 0 }
   if from.permits[id] > 1 { return from.permits[id] / 2 }
   if to.met_buoy_at > from.met_buoy_at { return 1 }
   if from.met_buoy_at == 0 and to.sighting > from.sighting { 1 } else { 0 }
@@ -131,6 +145,7 @@ fn Logbook.enter(edit self, event: Event) {
       expect @carriers[source].memory == 10 and not @patches.has(id)
       expect (chart.patches[patch] - @carriers[source].at).length() <= 150.01
       @patches[id] = patch
+      @sources[id] = source
       @carriers[source].permits[id] = 8
     }
     :handed(giver, taker, id) => {
@@ -254,9 +269,9 @@ test "an observer's books agree for a full fleet, with more readings than it can
     book.launch(vec2(F32(650 + k % 2 * 300), F32(110 + k / 2 * 140)))
   }
 
-  book.watch(150)
+  book.watch(190)
   expect book.sea.fleet.size == 28
-  expect book.carriers.any((_, entry) => entry.permits.size == 24)
+  expect book.carriers.any((_, entry) => entry.permits.size + book.places_kept(entry) == 24)
   expect book.carriers[buoy].word.size > 200
   book.expect_all_delivered_on_recall()
 }

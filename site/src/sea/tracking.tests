@@ -15,6 +15,18 @@ test "a reading that one submersible has picked up is shared four and four" {
     == ["Has never met the buoy.", "Has never met the buoy."]
 }
 
+test "a submersible that's cut off leaves a place for each instrument that it hasn't met" {
+  (others, copies) = each((15, 9), (14, 10))
+  var sea = Expedition()
+  for k in 0..others { _ = sea.drop_instrument(vec2(F32(200 + k * 10), 60)) }
+
+  _ = sea.drop_instrument(vec2(830, 700))
+  id = sea.launch(opening.oval(vec2(830, 620), vec2(50, 60), 0)) else panic("none were out")
+  _ = sea.advance(5 * 60)
+  expect sea.network.carriers[id].copies.size == copies
+  expect sea.craft(id).map(craft => craft_status(sea, craft)) == "Has never met the buoy."
+}
+
 test "every reading shows eight permits, and the one to follow is on its way if any is" {
   var sea = opening.fleet()
   for second in 0..120 {
