@@ -145,3 +145,22 @@ test "in any branching fleet, each of sixteen instruments is heard every ten min
   set_time_limit(120s)
   expect longest_silence_in_a_full_fleet(seed) < 10 * minute
 }
+
+// Both submersibles trade with an instrument where their loops touch, so neither is ever idle. The
+// other instrument is at the bottom, and is only heard when the two meet.
+fn longest_silence_below_a_busy_pair(edit sea: Expedition, upper: F32, lower: F32) -> Int {
+  touch = 50 + upper * 2
+  launch(edit sea, vec2(800, touch - upper), vec2(upper, upper))
+  launch(edit sea, vec2(800, touch + lower), vec2(lower, lower))
+  longest_silence(edit sea, [vec2(800, touch), vec2(800, touch + lower * 2)], 15)
+}
+
+test "two busy submersibles meet, even if their laps take the same time" {
+  var sea = Expedition()
+  expect longest_silence_below_a_busy_pair(edit sea, 64, 85) < 10 * minute
+}
+
+test "a fleet is heard, though two of its busy submersibles start out of step" {
+  set_time_limit(120s)
+  expect longest_silence_in_a_full_fleet(1228) < 10 * minute
+}
