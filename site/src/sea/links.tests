@@ -160,6 +160,28 @@ test "two busy submersibles meet, even if their laps take the same time" {
   expect longest_silence_below_a_busy_pair(edit sea, 64, 85) < 10 * minute
 }
 
+// A craft's pace goes by its number. Each size is tried, so that some pair's laps take the same
+// time.
+test "two busy submersibles meet, whichever they are and whatever their loops" (
+  earlier_launches: u8,
+  size: u8,
+) {
+  set_time_limit(120s)
+  var sea = Expedition()
+  for _ in 0..earlier_launches {
+    id = sea.launch(opening.oval(vec2(800, 200), vec2(50, 50), 0)) else panic("each one came back")
+    sea.recall(id)
+    _ = sea.advance(0.25)
+  }
+
+  upper = 60 + F32(size) / 4
+  for percent in 80..=130 by 2 {
+    var trial = copy sea
+    expect longest_silence_below_a_busy_pair(edit trial, upper, upper * F32(percent) / 100)
+      < 10 * minute
+  }
+}
+
 test "a fleet is heard, though two of its busy submersibles start out of step" {
   set_time_limit(120s)
   expect longest_silence_in_a_full_fleet(1228) < 10 * minute
