@@ -99,7 +99,8 @@ It has only been run on Chromium's software GPU, so its frame rate on a real one
   that's new to it only needs room, even if that instrument has since been hauled out. An instrument
   that's dropped later waits for a place to come free.
 - A submersible changes its pace after each minute without a trade, so that two whose loops touch
-  don't keep missing each other.
+  don't keep missing each other. However busy it is, it also does so each minute while its sighting
+  is two minutes old or more. Having none counts as old as the expedition.
 - A recalled submersible takes copies on its way up, but none once it has docked at the buoy.
 - Range is 960 m, and rock doesn't block it. An instrument reads the patches within 1,800 m, over
   and over. Old patches fade a little, but never go back to gray.

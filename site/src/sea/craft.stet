@@ -23,6 +23,7 @@ pub data Craft {
   heading: Vec2 = vec2(1, 0),
   throttle: F32 = 1,
   seconds_since_trade: F32 = 9,
+  seconds_since_sighting: F32 = 0,
 }
 
 pub fn Craft.kind(self) -> Kind {
@@ -48,11 +49,13 @@ pub fn Craft.swim(edit self, seconds: F32) {
 }
 
 // Two submersibles whose laps took the same time could miss each other forever. So each has a pace
-// of its own, and tries a new one after every minute without a trade.
+// of its own, and tries a new one after every minute without a trade. One that's cut off from the
+// buoy may still have plenty to trade, so it does the same once its sighting is two minutes old. An
+// ordinary relay can take over one.
 fn Craft.full_speed(self) -> F32 {
   if @stage != :working { return transit_speed }
-  idle_minutes = floor(@seconds_since_trade / 60)
-  52 + fract(random(@id) + idle_minutes * 0.382) * 22
+  minutes_waited = floor(max(@seconds_since_trade, @seconds_since_sighting - 60) / 60)
+  52 + fract(random(@id) + minutes_waited * 0.382) * 22
 }
 
 fn Craft.carry_on_working(edit self) {

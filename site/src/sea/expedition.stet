@@ -108,6 +108,10 @@ fn Expedition.beat(edit self) -> List<Event> {
   docked = @fleet.filter(craft => craft.is_home()).map(craft => craft.id)
   meetings.hold(edit @network, edit events, docked)
   for event in events { @respond_to(event) }
+  for edit craft in @fleet {
+    sighted_at = @network.carriers[craft.id].sighting?.beat else 0
+    craft.seconds_since_sighting = F32(@network.now - sighted_at) * beat_seconds
+  }
 
   for id in docked {
     if @network.leave(id) { @fleet.retain(craft => craft.id != id) }
