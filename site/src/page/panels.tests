@@ -70,3 +70,21 @@ test "in any window, no panel covers a button, and the whole chart can be uncove
   tab.click("Recall")
   expect tab.is_visible("Taking its copies home to the buoy.")
 }
+
+fn tap(tab: BrowserTab, x: F64, y: F64) {
+  tab.point_at(css("canvas"), x, y)
+  tab.pointer_down()
+  tab.pointer_up()
+}
+
+test "a tap on a headline drops nothing, but one on the rock just above them does" {
+  set_time_limit(120s)
+  tab = open_sized(1280, 800)
+  fleet = tab.texts(css(".name"))
+  headline = tab.bounding_boxes(css(".news li"))[0]
+  x = headline.x + headline.width / 2.0
+  tap(tab, x, headline.y + headline.height / 2.0)
+  expect tab.texts(css(".name")) == fleet
+  tap(tab, x, tab.bounding_box(css(".news")).y - 3.0)
+  expect tab.texts(css(".name")) == fleet + ["5"]
+}
