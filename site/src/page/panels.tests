@@ -88,3 +88,35 @@ test "a tap on a headline drops nothing, but one on the rock just above them doe
   tap(tab, x, tab.bounding_box(css(".news")).y - 3.0)
   expect tab.texts(css(".name")) == fleet + ["5"]
 }
+
+// Zoomed in, there's water behind the panels. Minnow is picked, which a tap on the chart would
+// undo.
+test "in any window, a tap anywhere on a panel leaves the fleet and the picked craft alone" {
+  set_time_limit(240s)
+  (width, height) = each((390, 750), (844, 340), (1280, 800))
+  tab = open_sized(width, height)
+  pick_minnow(tab)
+  tab.click("Zoom in")
+  fleet = tab.texts(css(".name"))
+  for panel in tab.bounding_boxes(css(".panel")) {
+    for (across, down) in [(0.02, 0.5), (0.98, 0.5), (0.5, 0.02), (0.5, 0.98), (0.5, 0.2)] {
+      tap(tab, panel.x + panel.width * across, panel.y + panel.height * down)
+      expect tab.texts(css(".name")) == fleet
+      expect tab.has_text(css(".inspector h2"), "Minnow holds")
+    }
+  }
+}
+
+// The crosshair starts in the middle of the window, and moves 20 pixels at a time.
+test "Enter on the headlines does nothing either, until they're put away" {
+  set_time_limit(120s)
+  tab = open_sized(1280, 800)
+  for key in ["tab"] + List.filled(16, "a") + List.filled(14, "s") { tab.press(key) }
+  expect count_under_panels(tab, css(".crosshair")) == 1
+  tab.press("enter")
+  expect tab.count(css(".name")) == 7
+
+  tab.click("Hide the panels")
+  for _ in 0..2 { tab.press_in(css("canvas"), "enter") }
+  expect tab.count(css(".name")) == 8
+}
