@@ -105,7 +105,8 @@ It has only been run on Chromium's software GPU, so its frame rate on a real one
 - Range is 960 m, and rock doesn't block it. An instrument reads the patches within 1,800 m, over
   and over. Old patches fade a little, but never go back to gray.
 - There are 16 instruments and 12 submersibles.
-- A tap on the rock, the sky or the headlines drops an instrument in the water above or below.
+- A tap on the rock or the sky drops an instrument in the water above or below. One anywhere on the
+  panel of headlines does nothing, by pointer or by Enter. Drags, pinches and the wheel go through it.
 
 ## The code
 

@@ -4,6 +4,7 @@ import shading { Vec2, vec2 }
 import widgets/shortcuts { Command }
 import ../picture/sketch { Sketch }
 import ./helm
+import ./news
 import ./world
 
 type Order = move(Vec2) | tap | lay_corner | abandon
@@ -52,9 +53,12 @@ fn move(way: Vec2) {
 }
 
 fn tap() {
-  if @corners.is_empty() { return world.tap(@place, world.craft_near(@place)) }
-  world.launch_along(@corners + [@place])
-  @corners.clear()
+  if not @corners.is_empty() {
+    world.launch_along(@corners + [@place])
+    @corners.clear()
+  } else if not news.headlines_cover(F64(@pixel.x), F64(@pixel.y)) {
+    world.tap(@place, world.craft_near(@place))
+  }
 }
 
 pub fn preview() -> Sketch { helm.guides_for(@corners + [@place], @place) }

@@ -59,9 +59,9 @@ test "whatever a pointer does to the fleet, the keys can do too" {
     down: rng.below(17) - 8,
   }))
 
-  // The third instrument is here.
+  // The first instrument is here.
   gestures.push([
-    if is_zoomed { Place { across: -13, down: 12 } } else { Place { across: -7, down: 6 } },
+    if is_zoomed { Place { across: -11, down: -19 } } else { Place { across: -6, down: -10 } },
   ])
 
   var at = Place { across: 0, down: 0 }
@@ -77,7 +77,7 @@ test "whatever a pointer does to the fleet, the keys can do too" {
   // When zoomed, one of the three loops is too small to patrol.
   expect typed.has_text(css("body"), "That loop is too small") == is_zoomed
   expect typed.count(css(".name")) == if is_zoomed { 10 } else { 11 }
-  expect typed.is_visible("Instrument 3 holds 10 of 10 copies")
+  expect typed.is_visible("Instrument 1 holds 10 of 10 copies")
   for tab in [pointed, typed] { tab.click("8×") }
   for _ in 0..4 {
     wait(1s)

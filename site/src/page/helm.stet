@@ -7,6 +7,7 @@ import ../rules/carrier { CarrierId }
 import ../sea/chart
 import ../sea/trench
 import ./lens { Lens }
+import ./news
 import ./world
 
 pub var sight = Lens {}
@@ -16,6 +17,7 @@ var hovered: Vec2? = none
 
 // A tap is on what was there when it began, since a craft may have swum on by the time it ends.
 var pressed_craft: CarrierId? = none
+var pressed_headlines = false
 
 pub fn resize(width: F32, height: F32) {
   window = vec2(max(width, 1), max(height, 1))
@@ -38,6 +40,7 @@ pub fn press(event: PointerEvent) {
   is_drawing = @pointers.count() == 1 and event.button == 0 and not event.shift
   at = @sight.to_trench(event.x, event.y)
   @pressed_craft = world.craft_near(at)
+  @pressed_headlines = news.headlines_cover(event.client_x, event.client_y)
   @stroke.clear()
   if is_drawing { @stroke.push(at) }
 }
@@ -51,7 +54,7 @@ pub fn move(event: PointerEvent) {
 
 pub fn lift(event: PointerEvent) {
   @pointers.lift(event)
-  if @stroke.size == 1 { world.tap(@stroke[0], @pressed_craft) }
+  if @stroke.size == 1 and not @pressed_headlines { world.tap(@stroke[0], @pressed_craft) }
   if @stroke.size > 1 { world.launch_along(@stroke) }
   @stroke.clear()
 }

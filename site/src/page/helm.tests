@@ -132,6 +132,9 @@ test "the buttons zoom, and a drag with Shift pans instead of drawing" {
 test "once zoomed, a tap picks the craft that's under it" {
   tab = open_tab("/")
   tab.click("Zoom in")
+
+  // The third instrument is now behind the headlines.
+  tab.click("Hide the panels")
   tab.point_at(canvas, 371.0, 648.0)
   tab.pointer_down()
   tab.pointer_up()

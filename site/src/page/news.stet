@@ -1,4 +1,5 @@
 // The headlines, and the lettering on the chart.
+import page
 import shading { Vec2, vec2 }
 import ../sea/trench
 import ../sea/wonders { Wonder }
@@ -27,6 +28,13 @@ pub view Headlines() {
       }
     </p>
   </section>
+}
+
+// The panel lets the pointer through, so that the chart can be drawn on, panned and zoomed across
+// it. So a tap has to ask whether it's on the headlines. `x` and `y` are in the window's pixels.
+pub fn headlines_cover(x: F64, y: F64) -> Bool {
+  panel = page.rect(".news") else return false
+  panel.x <= x <= panel.x + panel.width and panel.y <= y <= panel.y + panel.height
 }
 
 pub view Lettering() {

@@ -72,7 +72,7 @@ test "in any window, no panel covers a button, and the whole chart can be uncove
 }
 
 fn tap(tab: BrowserTab, x: F64, y: F64) {
-  tab.point_at(css("canvas"), x, y)
+  tab.point_at(css("main"), x, y)
   tab.pointer_down()
   tab.pointer_up()
 }
@@ -119,4 +119,16 @@ test "Enter on the headlines does nothing either, until they're put away" {
   tab.click("Hide the panels")
   for _ in 0..2 { tab.press_in(css("canvas"), "enter") }
   expect tab.count(css(".name")) == 8
+}
+
+test "a loop that's begun in the water can be drawn across the headlines, and end on them" {
+  set_time_limit(120s)
+  tab = open_sized(1280, 800)
+  news = tab.bounding_box(css(".news"))
+  tab.point_at(css("canvas"), 900.0, 200.0)
+  tab.pointer_down()
+  tab.point_at(css("canvas"), news.x + 10.0, news.y + 10.0)
+  tab.point_at(css("canvas"), news.x + news.width - 10.0, news.y + 50.0)
+  tab.pointer_up()
+  expect tab.texts(css(".name"))[7..] == ["Sprat"]
 }
