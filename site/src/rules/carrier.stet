@@ -75,6 +75,12 @@ fn Carrier.is_closer_to_the_buoy(self, other: Carrier) -> Bool {
   @met_buoy_at > other.met_buoy_at
 }
 
+// Carriers that stay together can't pass a last permit back and forth, or round in a circle.
+pub proof fn last_permits_go_one_way(a: Carrier, b: Carrier, c: Carrier) {
+  claim not (a.is_closer_to_the_buoy(b) and b.is_closer_to_the_buoy(a))
+  claim if a.is_closer_to_the_buoy(b) and b.is_closer_to_the_buoy(c) { a.is_closer_to_the_buoy(c) }
+}
+
 // How many of its permits for a reading this carrier would hand to another. Only a submersible
 // takes any, since an instrument keeps its memory for its own readings.
 pub fn Carrier.offer(self, taker: Carrier, reading: ReadingId) -> Int {

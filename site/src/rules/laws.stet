@@ -36,15 +36,19 @@ pub spec fn wins_last_permit(taker: Carrier, giver: Carrier) -> Bool {
   }
 }
 
-spec fn holds_any_from(network: Network, carrier: Carrier, source: CarrierId) -> Bool {
+pub spec fn holds_any_from(network: Network, carrier: Carrier, source: CarrierId) -> Bool {
+  opaque
   any id, _ in carrier.copies { network.readings.get(id)?.source == source }
 }
 
 // One place is kept for each instrument in the water whose readings it holds none of.
-spec fn places_kept(network: Network, carrier: Carrier) -> Int {
-  network.carriers.count(
-    (id, other) => other.kind == :instrument and not holds_any_from(network, carrier, id)
-  )
+pub spec fn keeps_a_place(network: Network, carrier: Carrier, who: CarrierId) -> Bool {
+  network.carriers.get(who)?.kind == :instrument and not holds_any_from(network, carrier, who)
+}
+
+pub spec fn places_kept(network: Network, carrier: Carrier) -> Int {
+  opaque
+  network.carriers.keys().count(who => keeps_a_place(network, carrier, who))
 }
 
 // A copy from a source that's new to a submersible only needs room. After any other, the places

@@ -131,13 +131,30 @@ pub fn Network.record(edit self, source: CarrierId, patch: Int) -> ReadingId? {
 
 // A submersible keeps a place free for each instrument whose readings it holds none of, so that a
 // crowd can't shut one out. Only a copy from a source that's new to it may take such a place.
-fn Network.can_spare_a_place(self, taker: CarrierId, source: CarrierId) -> Bool {
-  holder = @carriers[taker]
-  var sources = Set<CarrierId>()
-  for id, _ in holder.copies { sources.add(@readings[id].source) }
+fn Network.can_spare_a_place(self, holder: Carrier, source: CarrierId) -> Bool {
+  proved require holder.kind == :submersible and every id, _ in holder.copies { @readings.has(id) }
+  claim result
+    == (not laws.holds_any_from(self, holder, source)
+      or holder.copies.size + laws.places_kept(self, holder) < 24)
 
+  var sources = Set<CarrierId>()
+  for id, _ in holder.copies {
+    invariant every seen: CarrierId {
+      sources.has(seen)
+        == any held, _ in holder.copies { not _rest.has(held) and @readings[held].source == seen }
+    }
+
+    sources.add(@readings[id].source)
+  }
+
+  prove every id: CarrierId { sources.has(id) == laws.holds_any_from(self, holder, id) }
   if not sources.has(source) { return true }
-  kept = @carriers.count((id, other) => other.kind == :instrument and not sources.has(id))
+  kept = @carriers.keys().count(id => @carriers[id].kind == :instrument and not sources.has(id))
+  proof count_same(
+    @carriers.keys(),
+    id => @carriers[id].kind == :instrument and not sources.has(id),
+    id => laws.keeps_a_place(self, holder, id),
+  )
   holder.copies.size + kept < holder.kind.memory
 }
 
@@ -165,7 +182,7 @@ pub fn Network.hand_over(edit self, giver: CarrierId, taker: CarrierId, id: Read
 
   if not @are_in_range(giver, taker) { return 0 }
   given = @carriers[giver].offer(@carriers[taker], id)
-  if given == 0 or not @can_spare_a_place(taker, @readings[id].source) { return 0 }
+  if given == 0 or not @can_spare_a_place(@carriers[taker], @readings[id].source) { return 0 }
 
   kept = @carriers[giver].permits(id) - given
   if kept == 0 {
@@ -230,8 +247,8 @@ pub fn Network.share_sighting(edit self, teller: CarrierId, listener: CarrierId)
       and (kept.beat > told.beat or (kept.beat == told.beat and kept.hands <= told.hands + 1))
   }
 
+  if not @are_in_range(teller, listener) or @carriers[listener].kind != :submersible { return }
   told = @carriers[teller].sighting else return
-  if @carriers[listener].kind != :submersible or not @are_in_range(teller, listener) { return }
   heard = Sighting { beat: told.beat, hands: told.hands + 1 }
   if is_better(heard, @carriers[listener].sighting) { @carriers[listener].sighting = heard }
 }
