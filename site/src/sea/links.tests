@@ -27,7 +27,11 @@ fn longest_silence(edit sea: Expedition, stations: [Vec2], minutes: Int) -> Int 
     for _, last in heard_at { longest = max(longest, second - last) }
     for event in sea.advance(1) {
       if event is :recorded(source, id, _) { sources[id] = source }
-      if event is :delivered(_, id, _) { heard_at[sources[id]] = second }
+      if event is :delivered(_, id, _)
+          and sources.get(id) is some(source)
+          and heard_at.has(source) {
+        heard_at[source] = second
+      }
     }
   }
 
@@ -141,9 +145,24 @@ fn longest_silence_in_a_full_fleet(seed: Int) -> Int {
   longest_silence(edit sea, stations, 30)
 }
 
-test "in any branching fleet, each of sixteen instruments is heard every ten minutes" (seed: u32) {
+// Each fleet takes seconds. After a change to how craft move or trade, try a few thousand.
+test "in any branching fleet, each of sixteen instruments is heard every ten minutes" {
   set_time_limit(120s)
-  expect longest_silence_in_a_full_fleet(seed) < 10 * minute
+  expect longest_silence_in_a_full_fleet(each(0..40)) < 10 * minute
+}
+
+// Three instruments have time to fill every memory, and one of them is then hauled out.
+test "instruments that join a fleet late are heard too" {
+  set_time_limit(120s)
+  var rng = random.new(each(0..12))
+  rings = touching_rings(edit rng, 12, choices: 2)
+  var sea = launched_in_any_order(edit rng, rings)
+  stations = List.filled_by(17, _ => rings[rng.below(12)].at(F32(rng.float())))
+  early = stations[..3].map(station => drop(edit sea, station))
+  _ = sea.advance(5 * 60)
+  sea.recall(early[0])
+  while sea.craft(early[0]) is not none { _ = sea.advance(1) }
+  expect longest_silence(edit sea, stations[3..], 15) < 10 * minute
 }
 
 // Both submersibles trade with an instrument where their loops touch, so neither is ever idle. The
