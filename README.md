@@ -7,7 +7,7 @@ and word of its delivery travels back down in gold, from carrier to carrier.
 
 - **Tap** the water to drop an instrument.
 - **Drag** to draw a loop, and the buoy launches a submersible to patrol it. A loop needn't reach
-  the buoy, if it touches another that does.
+  the buoy, if a chain of loops that touch links it to one that does.
 - **Tap a craft** to see its memory, follow one of its readings, or recall it to the buoy.
 - Chart the question marks. Each of eleven discoveries makes the news.
 - Zoom with the wheel or a pinch, and pan with two fingers, a Shift-drag or the arrow keys.
@@ -21,11 +21,10 @@ It's written in Stet, and needs a browser with WebGPU.
     stet prove    # proves the rules
     stet test     # runs the tests
 
-## Open questions
+## Limits
 
-**Should an expedition outlast its page?** The brief doesn't say, and today a reload loses every
-instrument, loop and discovery without warning. The alternative is to save them in the browser,
-which would also need a way to start over, and a rule for two tabs.
+An expedition doesn't outlast its page. A reload loses every instrument, loop and discovery, and
+starts again from the opening fleet.
 
 ## The rules
 
@@ -40,6 +39,7 @@ These are **proved** of the `Network` in site/src/rules, which no other module c
 - Permits change hands only between two carriers in range. A submersible that has a place and no
   copy gets half of them, or a last one just when it has met the buoy more recently. If neither has
   ever met it, it gets a last one just when it has the better sighting, as described below.
+- Carriers that stay as they are can't pass a last permit back and forth, or round in a circle.
 - A meeting with the buoy only counts within range, and not while the carrier is marked as on its
   way out, as a new one is.
 - Only a submersible has a sighting, and only swaps it for a better one. That's of its own meeting
@@ -66,10 +66,13 @@ These are **only tested**:
 
 - Craft never jump, even by less than 384 m. They stay in the water, and go no faster than 1,440 m
   a second. The tests watch them frame by frame, on generated loops and through recalls.
-- The clock beats eight times a second, the Network is told where each craft really is, carriers
-  in range do meet, only delivered readings color the chart, and a recall of the whole fleet brings
-  every reading home. In sea/logbook.tests, an observer keeps its own books and compares them on
-  every beat.
+- The clock beats eight times a second, the Network is told where each craft really is and when its
+  way out has ended, carriers in range do meet, only delivered readings color the chart, and a
+  recall of the whole fleet brings every reading home. In sea/logbook.tests, an observer keeps its
+  own books and compares them on every beat.
+- An instrument that's linked to the buoy by loops that touch keeps being heard, in any order of
+  launch and in any crowd. In sea/links.tests, none goes ten minutes without a delivery in generated
+  chains, branching fleets and busy pairs. Nothing bounds the wait in general.
 - Two loops that touch relay a reading, even if their laps take the same time, and a recall ends
   however busy the buoy is. Both are tried on generated fleets.
 - The picture. Plain tests look at what's sketched and shaded, and page tests read the GPU's
@@ -93,20 +96,22 @@ It has only been run on Chromium's software GPU, so its frame rate on a real one
 - For a last permit, a carrier that has met the buoy beats one that never has. Between two that
   never have, the better sighting wins.
 - An instrument has room for 10 copies, and a submersible for 24. Nothing is ever pushed out, so a
-  full instrument waits, and a submersible that's cut off stays full until it's met or recalled.
+  full instrument waits, and a submersible that's cut off keeps its copies until it's met or
+  recalled.
 - A submersible keeps one place free for each instrument in the water whose readings it holds none
   of. A copy's source is the instrument that took the reading, whoever hands it over. A source
   that's new to it only needs room, even if that instrument has since been hauled out. An instrument
   that's dropped later waits for a place to come free.
 - A submersible changes its pace after each minute without a trade, so that two whose loops touch
   don't keep missing each other. However busy it is, it also does so each minute while its sighting
-  is two minutes old or more. Having none counts as old as the expedition.
+  is two minutes old or more. With none, it goes by the age of the expedition.
 - A recalled submersible takes copies on its way up, but none once it has docked at the buoy.
 - Range is 960 m, and rock doesn't block it. An instrument reads the patches within 1,800 m, over
   and over. Old patches fade a little, but never go back to gray.
 - There are 16 instruments and 12 submersibles.
 - A tap on the rock or the sky drops an instrument in the water above or below. One anywhere on the
-  panel of headlines does nothing, by pointer or by Enter. Drags, pinches and the wheel go through it.
+  panel of headlines does nothing, by pointer or by Enter, even if a craft is behind it. Drags,
+  pinches and the wheel go through to the chart.
 
 ## The code
 
