@@ -137,16 +137,7 @@ fn Network.can_spare_a_place(self, holder: Carrier, source: CarrierId) -> Bool {
     == (not laws.holds_any_from(self, holder, source)
       or holder.copies.size + laws.places_kept(self, holder) < 24)
 
-  var sources = Set<CarrierId>()
-  for id, _ in holder.copies {
-    invariant every seen: CarrierId {
-      sources.has(seen)
-        == any held, _ in holder.copies { not _rest.has(held) and @readings[held].source == seen }
-    }
-
-    sources.add(@readings[id].source)
-  }
-
+  sources = holder.copies.keys().map(id => @readings[id].source)
   prove every id: CarrierId { sources.has(id) == laws.holds_any_from(self, holder, id) }
   if not sources.has(source) { return true }
   kept = @carriers.keys().count(id => @carriers[id].kind == :instrument and not sources.has(id))
