@@ -141,11 +141,6 @@ fn Network.can_spare_a_place(self, holder: Carrier, source: CarrierId) -> Bool {
   prove every id: CarrierId { sources.has(id) == laws.holds_any_from(self, holder, id) }
   if not sources.has(source) { return true }
   kept = @carriers.keys().count(id => @carriers[id].kind == :instrument and not sources.has(id))
-  proof count_same(
-    @carriers.keys(),
-    id => @carriers[id].kind == :instrument and not sources.has(id),
-    id => laws.keeps_a_place(self, holder, id),
-  )
   holder.copies.size + kept < holder.kind.memory
 }
 
