@@ -7,8 +7,10 @@ and word of its delivery travels back down in gold, from carrier to carrier.
 
 - **Tap** the water to drop an instrument.
 - **Drag** to draw a loop, and the buoy launches a submersible to patrol it. A loop needn't reach
-  the buoy, if a chain of loops that touch links it to one that does.
-- **Tap a craft** to see its memory, follow one of its readings, or recall it to the buoy.
+  the buoy, if a chain of loops that join links it to one that does.
+- **Tap a craft** to see its memory and its link, follow one of its readings, give it a new loop or
+  station, or recall it to the buoy.
+- **Key** explains the permits, the gold and the three states of a link.
 - Chart the question marks. Each of eleven discoveries makes the news.
 - Zoom with the wheel or a pinch, and pan with two fingers, a Shift-drag or the arrow keys.
 - Hide the panels with the button beside the zoom buttons. Picking a craft brings them back.
@@ -25,6 +27,33 @@ It's written in Stet, and needs a browser with WebGPU.
 
 An expedition doesn't outlast its page. A reload loses every instrument, loop and discovery, and
 starts again from the opening fleet.
+
+## Links
+
+Links go by each loop and station, even while its craft is on the way there. A recalled craft has
+neither. They're worked out for the viewer, and no carrier learns anything from them.
+
+- A loop reaches the buoy or a station if it passes within 960 m, and a station that close reaches
+  the buoy itself. Two loops join within 480 m, and join weakly within 960 m. Nothing is linked
+  through an instrument.
+- A craft is *linked* if these lead to the buoy, *weakly linked* if that takes a weak join, and
+  otherwise *cut off*. While no craft is changing place, a linked instrument keeps being heard, and
+  nothing that a cut-off one newly reads is delivered.
+- A craft's panel names as few loops as give its state, or else the gap to the nearest of the buoy
+  and the loops that aren't cut off. The chart draws each state and each gap, and the totals count
+  the instruments that are cut off.
+- While a loop is drawn or an instrument aimed, the page says which state it would have.
+
+## New orders
+
+- After "New loop" or "Move", the next loop or tap is that craft's order. Meanwhile nothing is
+  launched, dropped or picked. "Cancel", Escape, closing the panel or a recall ends the wait.
+- The craft swims there with its name, copies, word and sighting, and trades as it goes. It can be
+  recalled or given another order on the way. A recalled craft takes none.
+- As after a launch, it counts as never having met the buoy, and no meeting counts until it arrives
+  or is recalled.
+- A moved instrument reads nothing on the way, and then reads around its new station, gray patches
+  first. Its old readings keep their patches.
 
 ## The rules
 
@@ -108,7 +137,10 @@ It has only been run on Chromium's software GPU, so its frame rate on a real one
 - A recalled submersible takes copies on its way up, but none once it has docked at the buoy.
 - Range is 960 m, and rock doesn't block it. An instrument reads the patches within 1,800 m, over
   and over. Old patches fade a little, but never go back to gray.
-- There are 16 instruments and 12 submersibles.
+- There are 16 instruments and 12 submersibles. No two submersibles have the same color, and no two
+  names overlap.
+- If the page chose the reading that the inspector follows, it chooses another after a minute in
+  which none of its permits has moved.
 - A tap on the rock or the sky drops an instrument in the water above or below. One anywhere on the
   panel of headlines does nothing, by pointer or by Enter, even if a craft is behind it. Drags,
   pinches and the wheel go through to the chart.
