@@ -30,6 +30,11 @@ pub fn Craft.kind(self) -> Kind {
   if @job is :patrol(_) { :submersible } else { :instrument }
 }
 
+// Where an instrument is at work, or is going to be.
+pub fn Craft.station(self) -> Vec2? {
+  if @job is :survey(_) and @stage != :homeward { @course.at(@course.length()) } else { none }
+}
+
 pub fn Craft.is_home(self) -> Bool { @stage == :homeward and @traveled >= @course.length() }
 
 pub fn Craft.recall(edit self) {

@@ -1,10 +1,11 @@
 // The whole simulation: the fleet, what it carries, and the chart that it's filling in.
 import shading { Vec2, vec2 }
-import ../rules/carrier { CarrierId, Kind, Spot }
+import ../rules/carrier { CarrierId, Kind }
 import ../rules/network { Network, buoy }
 import ./chart { Chart }
 import ./craft { Craft, Job }
 import ./meetings { Event }
+import ./outline { spot }
 import ./path { Path }
 import ./trench
 
@@ -31,10 +32,6 @@ pub type Expedition {
 }
 
 pub fn Expedition.new() -> Expedition { Expedition { network: Network(spot(trench.hydrophone)) } }
-
-fn spot(at: Vec2) -> Spot {
-  Spot { x: at.x.round().to_int_clamped(), y: at.y.round().to_int_clamped() }
-}
 
 pub fn Expedition.count(self, kind: Kind) -> Int { @fleet.count(craft => craft.kind() == kind) }
 

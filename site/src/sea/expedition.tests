@@ -1,3 +1,4 @@
+import ../rules/carrier { Spot }
 import ./opening
 
 test "an instrument sinks to its station, fills its memory, and charts nothing by itself" {

@@ -1,5 +1,5 @@
 // Routes through open water.
-import shading { Vec2, clamp }
+import shading { Vec2, abs, clamp, floor, fract }
 import ./trench
 
 const spacing: F32 = 8
@@ -37,8 +37,14 @@ pub fn loop_along(stroke: [Vec2]) -> Path? {
   for _ in 0..12 { points = rounded(points) }
 
   points.push(copy points[0])
-  patrol = Path { points: evenly_spaced(points) }
+  patrol = Path { points: evenly_spaced(points).map(point => point.map(off_the_half)) }
   if patrol.length() < shortest_loop { none } else { patrol }
+}
+
+// Places are rounded to whole units for the Network. A loop that ran along a half would round
+// either way by chance, and nobody could say what it reaches.
+fn off_the_half(x: F32) -> F32 {
+  if abs(fract(x) - 0.5) < 0.002 { floor(x) + 0.502 } else { x }
 }
 
 fn afloat(corners: [Vec2]) -> List<Vec2> { evenly_spaced(corners).map(trench.in_open_water) }

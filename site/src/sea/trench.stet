@@ -33,7 +33,9 @@ pub fn is_water(at: Vec2) -> Bool { 0 <= at.x <= width and 0 <= at.y <= floor_at
 
 pub fn on_floor(x: F32) -> Vec2 { vec2(x, floor_at(x)) }
 
-// The depth of a place, to the nearest ten meters.
-pub fn meters_deep(at: Vec2) -> Int {
-  (at.y * meters_per_unit / 10).round().to_int_clamped(0, 2000) * 10
+// A distance, to the nearest ten meters.
+pub fn in_meters(distance: F32) -> Int {
+  (distance * meters_per_unit / 10).round().to_int_clamped(0, 3000) * 10
 }
+
+pub fn meters_deep(at: Vec2) -> Int { in_meters(at.y) }
