@@ -11,7 +11,8 @@ pub type Stage = outbound | working | homeward
 // A survey lists the patches to read, with the next one first.
 pub type Job = patrol(Path) | survey(List<Int>)
 
-// `heading` lags behind the craft's turns, and `throttle` is its share of full speed.
+// `heading` lags behind the craft's turns, and `throttle` is its share of full speed. `grazes` are
+// the distances along its loop at which it waits for the next beat, in order.
 pub data Craft {
   key id: CarrierId,
   name: Text,
@@ -24,6 +25,8 @@ pub data Craft {
   throttle: F32 = 1,
   seconds_since_trade: F32 = 9,
   seconds_since_sighting: F32 = 0,
+  grazes: List<F32> = [],
+  waits_for_beat: Bool = false,
 }
 
 pub fn Craft.kind(self) -> Kind {
@@ -45,12 +48,26 @@ pub fn Craft.swim(edit self, seconds: F32) {
   // A craft slows down while it has something to trade.
   @seconds_since_trade += seconds
   @throttle = mix(@throttle, if @seconds_since_trade < 0.5 { 0.3 } else { 1 }, seconds * 3)
+  if @waits_for_beat { return }
+
+  start = @traveled
   @traveled += @full_speed() * @throttle * seconds
-  if @traveled >= @course.length() and @stage != :homeward { @carry_on_working() }
+  @stop_at_a_graze(start)
+  if @traveled >= @course.length() and @stage != :homeward {
+    @carry_on_working()
+    @stop_at_a_graze(0)
+  }
 
   next = @course.at(@traveled)
   @heading = @heading.mix((next - @at).normalize_or_zero(), seconds * 5)
   @at = next
+}
+
+// Carriers only meet on a beat, so a loop that barely reaches something would miss it lap after lap.
+fn Craft.stop_at_a_graze(edit self, start: F32) {
+  if @stage != :working { return }
+  graze = @grazes.first_where(distance => start < distance <= @traveled) else return
+  (@traveled, @waits_for_beat) = (graze, true)
 }
 
 // Two submersibles whose laps took the same time could miss each other forever. So each has a pace

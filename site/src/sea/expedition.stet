@@ -54,6 +54,7 @@ pub fn Expedition.drop_instrument(edit self, near: Vec2) -> CarrierId? {
   name = "Instrument {@instruments_dropped}"
   job = Job.survey(@chart.plan_survey(station))
   @fleet.push(Craft { id, name, job, at, course: path.between(at, station) })
+  @find_grazes()
   id
 }
 
@@ -63,6 +64,7 @@ pub fn Expedition.launch(edit self, patrol: Path) -> CarrierId? {
   at = trench.hydrophone
   id = @network.join(:submersible, spot(at))
   @fleet.push(Craft { id, name, job: :patrol(patrol), at, course: path.between(at, patrol.at(0)) })
+  @find_grazes()
   id
 }
 
@@ -70,6 +72,17 @@ pub fn Expedition.launch(edit self, patrol: Path) -> CarrierId? {
 pub fn Expedition.recall(edit self, id: CarrierId) {
   for edit craft in @fleet {
     if craft.id == id { craft.recall() }
+  }
+
+  @find_grazes()
+}
+
+fn Expedition.find_grazes(edit self) {
+  listeners = @fleet.filter_map(craft => spot(try craft.station())) + [spot(trench.hydrophone)]
+  for edit craft in @fleet {
+    if craft.job is :patrol(patrol) {
+      craft.grazes = listeners.filter_map(listener => outline.graze(patrol, listener)).sorted()
+    }
   }
 }
 
@@ -106,6 +119,7 @@ fn Expedition.beat(edit self) -> List<Event> {
   meetings.hold(edit @network, edit events, docked)
   for event in events { @respond_to(event) }
   for edit craft in @fleet {
+    craft.waits_for_beat = false
     sighted_at = @network.carriers[craft.id].sighting?.beat else 0
     craft.seconds_since_sighting = F32(@network.now - sighted_at) * beat_seconds
   }

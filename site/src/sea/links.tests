@@ -4,7 +4,10 @@ import random { Rng }
 import shading { Vec2, direction, vec2 }
 import ../rules/carrier { CarrierId, ReadingId }
 import ./expedition { Expedition }
+import ./linkage { State }
 import ./opening
+import ./outline
+import ./path { Path }
 import ./trench
 
 const minute = 60
@@ -204,4 +207,56 @@ test "two busy submersibles meet, whichever they are and whatever their loops" (
 test "a fleet is heard, though two of its busy submersibles start out of step" {
   set_time_limit(120s)
   expect longest_silence_in_a_full_fleet(1228) < 10 * minute
+}
+
+// ## What the page says of a link is true
+
+fn state_of(sea: Expedition, id: CarrierId) -> State { linkage.links_of(sea.fleet)[id].state() }
+
+// A loop hangs from the buoy with a station below it. One of those two is moved down a unit at a
+// time, and this returns the last loop and station that reach, and then the first that don't.
+fn either_side_of_the_edge(edit rng: Rng, at_the_buoy: Bool) -> [(Path, Vec2); 2] {
+  radii = vec2(F32(rng.below(2) * rng.below(100)), F32(80 + rng.below(150)))
+  (x, tilt) = (780 + F32(rng.float()) * 40, F32(rng.float()) * 0.2)
+  var plans = List<(Path, Vec2)>()
+  for down in 0..100 {
+    (lowered, below) = if at_the_buoy { (F32(down), F32(0)) } else { (F32(0), F32(down)) }
+    patrol = opening.oval(vec2(x, 60 + radii.y + lowered), radii, tilt)
+    station = (patrol.points.max_by(point => point.y) else panic("it has points")) + vec2(0, below)
+    listener = outline.of_place(if at_the_buoy { trench.hydrophone } else { station })
+    reaches = outline.of_loop(patrol).is_within(80, listener)
+    plans.push((patrol, station))
+    if not reaches { return [plans[down - 1], plans[down]] }
+  }
+
+  panic("it's out of range by now")
+}
+
+test "at the very edge of range, a linked instrument is heard on each lap, and a cut-off one never" {
+  set_time_limit(120s)
+  at_the_buoy = each(false, true)
+  var rng = random.new(each(0..100))
+  for k, (patrol, station) in either_side_of_the_edge(edit rng, at_the_buoy) {
+    var sea = Expedition()
+    _ = sea.launch(patrol)
+    silence = longest_silence(edit sea, [station], 10)
+    if k == 0 {
+      expect state_of(sea, 2) == :linked and silence < minute
+    } else {
+      expect state_of(sea, 2) == :cut_off and sea.chart.entries.is_empty()
+    }
+  }
+}
+
+test "a loop that barely reaches a station is heard from at a screen's frame rate too" {
+  set_time_limit(120s)
+  var rng = random.new(each(0..20)), sea = Expedition()
+  (patrol, station) = either_side_of_the_edge(edit rng, false)[0]
+  _ = sea.launch(patrol)
+  _ = drop(edit sea, station)
+  for _ in 0..3 {
+    heard = sea.network.carriers[0].heard
+    for _ in 0..minute * 60 { _ = sea.advance(1.0 / 60.0) }
+    expect sea.network.carriers[0].heard > heard
+  }
 }

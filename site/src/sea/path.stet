@@ -2,7 +2,7 @@
 import shading { Vec2, abs, clamp, floor, fract }
 import ./trench
 
-const spacing: F32 = 8
+pub const spacing: F32 = 8
 
 // A stroke that makes a shorter loop than this is taken for a slip of the hand.
 const shortest_loop: F32 = 120
