@@ -43,7 +43,8 @@ pub fn is_better(sighting: Sighting?, other: Sighting?) -> Bool {
 // The buoy numbers its deliveries from 1, and carriers always pass on all that they've heard. So
 // one number says what a carrier knows: it has word of every delivery up to `heard`.
 // `met_buoy_at` and `moved_at` are beats of the network's clock, or 0 for never. A carrier is
-// outbound until it has reached its loop or station, or has been recalled.
+// outbound from its launch or a new order until it has reached its loop or station, or has been
+// recalled.
 pub data Carrier {
   kind: Kind,
   at: Spot,

@@ -198,13 +198,37 @@ spec fn is_delivered_between(before: Network, after: Network, id: ReadingId) -> 
 }
 
 // A carrier's date for its last meeting with the buoy is only ever set to now, beside the buoy,
-// and never on its way out.
+// and never on its way out. It's only wiped as the carrier sets out again.
 pub spec fn buoy_meetings_are_real(before: Network, after: Network) -> Bool {
   after.now >= before.now and every who, carrier in after.carriers {
     if carrier.met_buoy_at != (before.carriers.get(who)?.met_buoy_at else 0) {
-      carrier.met_buoy_at == before.now
-        and are_near(carrier, before.carriers[buoy])
-        and not carrier.is_outbound
+      if carrier.is_outbound {
+        carrier.met_buoy_at == 0
+      } else {
+        carrier.met_buoy_at == before.now and are_near(carrier, before.carriers[buoy])
+      }
+    }
+  }
+}
+
+// Every carrier is where it was, with the same copies, permits, word and sighting.
+pub spec fn nothing_has_moved(before: Network, after: Network) -> Bool {
+  after.readings == before.readings
+    and after.carriers.size == before.carriers.size
+    and every who, earlier in before.carriers {
+      after.carriers.get(who) is some(carrier)
+        and carrier.at == earlier.at
+        and carrier.copies == earlier.copies
+        and carrier.heard == earlier.heard
+        and carrier.sighting == earlier.sighting
+    }
+}
+
+// Nothing moves as a carrier is sent out again.
+pub spec fn setting_out_moves_nothing(before: Network, after: Network) -> Bool {
+  every who, earlier in before.carriers {
+    if not earlier.is_outbound and after.carriers.get(who)?.is_outbound == true {
+      nothing_has_moved(before, after)
     }
   }
 }

@@ -46,6 +46,8 @@ pub type Network {
         carrier.kind == :submersible and sighting.beat <= @now and sighting.hands >= 0
       }
   }
+  // A carrier that's on its way out counts as never having met the buoy.
+  claim every _, carrier in @carriers { not carrier.is_outbound or carrier.met_buoy_at == 0 }
   claim @now >= 1
   claim every method { laws.trades_are_in_range(old self, self) }
   claim every method { laws.trades_divide_permits(old self, self) }
@@ -57,6 +59,7 @@ pub type Network {
   claim every method { laws.word_starts_at_the_buoy(old self, self) }
   claim every method { laws.the_log_counts_deliveries(old self, self) }
   claim every method { laws.buoy_meetings_are_real(old self, self) }
+  claim every method { laws.setting_out_moves_nothing(old self, self) }
   claim every method { laws.sightings_travel_by_meeting(old self, self) }
   claim every method { laws.carriers_never_jump(old self, self) }
   claim every method { laws.newcomers_start_empty(old self, self) }
@@ -82,6 +85,18 @@ pub fn Network.join(edit self, kind: Kind, at: Spot) -> CarrierId {
   @next_carrier += 1
   @carriers[id] = Carrier { kind, at }
   id
+}
+
+// A carrier with a new order starts afresh, or one that's sent deep would gather last permits for
+// good. It keeps everything else.
+pub fn Network.begin_outbound_leg(edit self, id: CarrierId) {
+  require id != buoy and @carriers.has(id)
+  claim @carriers[id].is_outbound and @carriers[id].met_buoy_at == 0
+  claim laws.nothing_has_moved(old self, self)
+  claim every other, carrier in old @carriers { other == id or @carriers[other] == carrier }
+
+  @carriers[id].met_buoy_at = 0
+  @carriers[id].is_outbound = true
 }
 
 // From now on, its meetings with the buoy count.

@@ -1,6 +1,7 @@
 // How an instrument or a submersible moves. What it carries is kept by the Network.
 import shading { Vec2, floor, fract, mix, random, vec2 }
 import ../rules/carrier { CarrierId, Kind }
+import ./chart { Chart }
 import ./path { Path }
 import ./trench
 
@@ -8,7 +9,8 @@ const transit_speed: F32 = 120
 
 pub type Stage = outbound | working | homeward
 
-// A survey lists the patches to read, with the next one first.
+// A survey lists the patches to read, with the next one first. After a move it's empty until the
+// first reading, so that it goes by the chart as it is then.
 pub type Job = patrol(Path) | survey(List<Int>)
 
 // `heading` lags behind the craft's turns, and `throttle` is its share of full speed. `grazes` are
@@ -20,6 +22,7 @@ pub data Craft {
   at: Vec2,
   course: Path,
   stage: Stage = :outbound,
+  has_moved: Bool = false,
   traveled: F32 = 0,
   heading: Vec2 = vec2(1, 0),
   throttle: F32 = 1,
@@ -44,6 +47,11 @@ pub fn Craft.recall(edit self) {
   (@stage, @course, @traveled) = (:homeward, path.between(@at, trench.hydrophone), 0)
 }
 
+pub fn Craft.set_out(edit self, job: Job, destination: Vec2) {
+  (@stage, @course, @traveled) = (:outbound, path.between(@at, destination), 0)
+  (@job, @has_moved) = (job, true)
+}
+
 pub fn Craft.swim(edit self, seconds: F32) {
   // A craft slows down while it has something to trade.
   @seconds_since_trade += seconds
@@ -63,7 +71,8 @@ pub fn Craft.swim(edit self, seconds: F32) {
   @at = next
 }
 
-// Carriers only meet on a beat, so a loop that barely reaches something would miss it lap after lap.
+// Carriers only meet on a beat, so a loop that barely reaches something would miss it lap after
+// lap.
 fn Craft.stop_at_a_graze(edit self, start: F32) {
   if @stage != :working { return }
   graze = @grazes.first_where(distance => start < distance <= @traveled) else return
@@ -89,9 +98,10 @@ fn Craft.carry_on_working(edit self) {
 }
 
 // An instrument goes round its survey forever, which keeps the chart fresh.
-pub fn Craft.next_patch(edit self) -> Int? {
+pub fn Craft.next_patch(edit self, charted: Chart) -> Int? {
   if @stage != :working { return none }
   if edit @job is :survey(plan) {
+    if plan.is_empty() { plan = charted.plan_survey(@at) }
     patch = plan.remove(0)
     plan.push(patch)
     return patch

@@ -64,6 +64,24 @@ test "a craft never jumps or runs aground, whatever its loop and whenever it's r
   recall_smoothly(edit craft)
 }
 
+test "a craft never jumps or runs aground, wherever it's sent and however soon it's sent on" (
+  orders: [([(u8, u8); 3], u8, Bool); 4],
+) {
+  var craft = submersible(opening.oval(vec2(800, 300), vec2(100, 100), 0))
+  for (scribble, frames, is_a_loop) in orders {
+    stroke = scribble.map(((x, y)) => vec2(F32(x) * 8 - 200, F32(y) * 5 - 150))
+    if is_a_loop and path.loop_along(stroke) is some(patrol) {
+      craft.set_out(:patrol(patrol), patrol.at(0))
+    } else {
+      craft.set_out(:survey([]), trench.in_open_water(stroke[0]))
+    }
+
+    swim_smoothly(edit craft, Int(frames) * 5)
+  }
+
+  recall_smoothly(edit craft)
+}
+
 test "a submersible goes all the way round its loop, again and again" {
   var craft = submersible(opening.oval(vec2(800, 300), vec2(100, 100), 0))
   for _ in 0..3 {

@@ -68,6 +68,26 @@ pub fn Expedition.launch(edit self, patrol: Path) -> CarrierId? {
   id
 }
 
+pub fn Expedition.give_loop(edit self, submersible: CarrierId, patrol: Path) {
+  @send_out(submersible, :submersible, :patrol(patrol), patrol.at(0))
+}
+
+pub fn Expedition.move_instrument(edit self, instrument: CarrierId, near: Vec2) {
+  @send_out(instrument, :instrument, :survey([]), trench.in_open_water(near))
+}
+
+// A recalled craft takes no order, and nor does one of the other kind.
+fn Expedition.send_out(edit self, id: CarrierId, kind: Kind, job: Job, destination: Vec2) {
+  for edit craft in @fleet {
+    if craft.id == id and craft.kind() == kind and craft.stage != :homeward {
+      craft.set_out(job, destination)
+      @network.begin_outbound_leg(id)
+    }
+  }
+
+  @find_grazes()
+}
+
 // A craft can't just vanish with its copies, so it takes them to the buoy first.
 pub fn Expedition.recall(edit self, id: CarrierId) {
   for edit craft in @fleet {
@@ -137,7 +157,7 @@ fn Expedition.take_readings(edit self) -> List<Event> {
   for edit craft in @fleet {
     is_due = (@network.now + craft.id * 5) % beats_per_reading == 0
     if not is_due or not @network.carriers[craft.id].has_room() { continue }
-    patch = craft.next_patch() else continue
+    patch = craft.next_patch(@chart) else continue
     reading = @network.record(craft.id, patch) else panic("it had room")
     events.push(:recorded(craft.id, reading, patch))
   }

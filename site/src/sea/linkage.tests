@@ -94,7 +94,8 @@ test "a loop that's about to be replaced doesn't count toward the new one" {
 // Small loops and stations, scattered so that all three states are common.
 pub fn scattered_fleet(edit rng: Rng) -> Expedition {
   var sea = Expedition()
-  for _ in 0..4 + rng.below(9) {
+  _ = sea.launch(ring(140))
+  for _ in 0..4 + rng.below(8) {
     radii = vec2(F32(rng.below(40)), F32(50 + rng.below(20)))
     _ = sea.launch(opening.oval(somewhere(edit rng), radii, F32(rng.float()) * 3))
   }

@@ -4,7 +4,7 @@ import random { Rng }
 import shading { Vec2, direction, vec2 }
 import ../rules/carrier { CarrierId, ReadingId }
 import ./expedition { Expedition }
-import ./linkage { State }
+import ./linkage { State, scattered_fleet, somewhere }
 import ./opening
 import ./outline
 import ./path { Path }
@@ -259,4 +259,51 @@ test "a loop that barely reaches a station is heard from at a screen's frame rat
     for _ in 0..minute * 60 { _ = sea.advance(1.0 / 60.0) }
     expect sea.network.carriers[0].heard > heard
   }
+}
+
+// A scattered fleet fills its memories, and is then rearranged. Once every craft has arrived, this
+// returns the most seconds that a linked instrument goes without a delivery.
+fn longest_silence_after_orders(seed: Int) -> Int {
+  var rng = random.new(seed), sea = scattered_fleet(edit rng)
+  _ = sea.advance(3 * 60)
+  for _ in 0..10 {
+    id = sea.fleet[rng.below(sea.fleet.size)].id
+    radii = vec2(F32(rng.below(60)), F32(50 + rng.below(100)))
+    sea.give_loop(id, opening.oval(somewhere(edit rng), radii, F32(rng.float()) * 3))
+    sea.move_instrument(id, somewhere(edit rng))
+    if rng.chance(0.1) { sea.recall(id) }
+    _ = sea.advance(F32(rng.below(20)))
+  }
+
+  // The first loop may have gone by now.
+  sea.give_loop(2, linkage.ring(140))
+  while sea.fleet.any(craft => craft.stage != :working) { _ = sea.advance(1) }
+  links = linkage.links_of(sea.fleet)
+  var heard_at = Map<CarrierId, Int>(), longest = 0
+  for craft in sea.fleet {
+    if craft.kind() == :instrument and links[craft.id].state() == :linked { heard_at[craft.id] = 0 }
+  }
+
+  var sources = Map.of(sea.network.readings.keys(), id => (id, sea.network.readings[id].source))
+  var newly_read = Set<ReadingId>()
+  for second in 1..=30 * minute {
+    for _, last in heard_at { longest = max(longest, second - last) }
+    for event in sea.advance(1) {
+      if event is :recorded(source, id, _) {
+        sources[id] = source
+        newly_read.add(id)
+      }
+
+      :delivered(_, id, _) = event else continue
+      expect not newly_read.has(id) or links[sources[id]].state() != :cut_off
+      if heard_at.has(sources[id]) { heard_at[sources[id]] = second }
+    }
+  }
+
+  longest
+}
+
+test "after any orders, linked instruments are heard, and cut-off ones deliver nothing new" {
+  set_time_limit(120s)
+  expect longest_silence_after_orders(each(0..30)) < 10 * minute
 }

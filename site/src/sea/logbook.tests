@@ -51,6 +51,18 @@ fn Logbook.launch(edit self, center: Vec2) {
   @carriers[id] = Entry { at: @carriers[buoy].at, memory: 24 }
 }
 
+// An order changes nothing in the books but the craft's meeting with the buoy.
+fn Logbook.send(edit self, id: CarrierId, to: Vec2) {
+  takes_orders = (@sea.craft(id)?.stage else :homeward) != :homeward
+  @sea.give_loop(id, opening.oval(to, vec2(200, 90), 0))
+  @sea.move_instrument(id, to)
+  if takes_orders { @carriers[id].met_buoy_at = 0 }
+  for other, entry in @carriers {
+    expect @sea.place_of(other) == entry.at
+    expect @sea.network.carriers[other].met_buoy_at == entry.met_buoy_at
+  }
+}
+
 fn rounded(at: Vec2) -> Vec2 { vec2(at.x.round(), at.y.round()) }
 
 fn Logbook.are_near(self, a: CarrierId, b: CarrierId) -> Bool {
@@ -235,7 +247,7 @@ fn Logbook.expect_all_delivered_on_recall(edit self) {
   expect Set.of(@patches.keys()) == @carriers[buoy].word
 }
 
-type Order = drop(u8, u8) | launch(u8, u8) | recall(u8) | wait
+type Order = drop(u8, u8) | launch(u8, u8) | send(u8, u8, u8) | recall(u8) | wait
 
 test "whatever the orders, an observer's books agree, and every reading comes home" (
   orders: [Order; 12],
@@ -248,6 +260,7 @@ test "whatever the orders, an observer's books agree, and every reading comes ho
     match order {
       :drop(x, y) => book.drop(vec2(F32(x) * 7, F32(y) * 4))
       :launch(x, y) => book.launch(vec2(F32(x) * 6, F32(y) * 4))
+      :send(id, x, y) => book.send(id % 5, vec2(F32(x) * 6, F32(y) * 4))
       :recall(id) => book.sea.recall(id % 8)
       :wait => book.watch(15)
     }

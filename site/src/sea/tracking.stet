@@ -28,6 +28,7 @@ pub fn reading_status(sea: Expedition, id: ReadingId) -> Text {
 pub fn craft_status(sea: Expedition, craft: Craft) -> Text {
   met_buoy_at = sea.network.carriers[craft.id].met_buoy_at
   if craft.stage == :homeward { return "Taking its copies home to the buoy." }
+  if met_buoy_at == 0 and craft.has_moved { return "Hasn't met the buoy since it moved." }
   if met_buoy_at == 0 { return "Has never met the buoy." }
   "Met the buoy {seconds_since(sea, met_buoy_at)} s ago."
 }
