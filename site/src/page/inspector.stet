@@ -46,6 +46,7 @@ view Memory(craft: Craft) {
   carrier = world.sea.network.carriers.get(craft.id) else return
 
   <h2>"{craft.name} holds {carrier.copies.size} of {carrier.kind.memory} copies"</h2>
+  if world.links.get(craft.id) is some(link) { <p class="route">{link.sentence()}</p> }
   <p>{tracking.craft_status(world.sea, craft)}</p>
   <div class="memory">
     for id in carrier.copies.keys().sorted() {

@@ -7,12 +7,16 @@ import ./world
 pub view Masthead() {
   live delivered = world.sea.network.carriers[buoy].heard
   live waiting = world.sea.network.readings.count((_, reading) => reading.delivery is none)
+  live cut_off = world.sea.fleet.count(
+    craft => craft.kind() == :instrument and world.links.get(craft.id)?.state() == :cut_off
+  )
 
   <header class="masthead">
     <hgroup>
       <h1>"News From the Trench"</h1>
       <p class="totals">
         "{world.sea.chart.percent()}% charted · {@delivered} delivered · {@waiting} on the way"
+        if @cut_off > 0 { " · {@cut_off} cut off" }
       </p>
     </hgroup>
     <div class="controls">

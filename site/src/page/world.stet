@@ -9,6 +9,7 @@ import ../picture/vessels
 import ../picture/wildlife
 import ../rules/carrier { CarrierId, ReadingId }
 import ../sea/expedition { Expedition }
+import ../sea/linkage
 import ../sea/opening
 import ../sea/path
 import ../sea/tracking
@@ -19,6 +20,11 @@ var motes = Plankton()
 pub var selected: CarrierId? = none
 pub var followed = tracking.worth_following(@sea)
 pub var shows_panels = true
+
+// Links only change with the plan, so they aren't worked out on every frame.
+pub var links = linkage.links_of(@sea.fleet)
+
+fn plan_changed() { @links = linkage.links_of(@sea.fleet) }
 
 // The first screen should already have some color, and readings on the move.
 fn under_way() -> Expedition {
@@ -36,7 +42,10 @@ pub fn follow(id: ReadingId) {
   @selected = none
 }
 
-pub fn recall(id: CarrierId) { @sea.recall(id) }
+pub fn recall(id: CarrierId) {
+  @sea.recall(id)
+  plan_changed()
+}
 
 pub fn craft_near(at: Vec2) -> CarrierId? {
   nearest = try @sea.fleet.min_by(craft => (craft.at - at).length())
@@ -49,6 +58,8 @@ pub fn tap(at: Vec2, craft: CarrierId?) {
     @shows_panels = true
   } else if @sea.drop_instrument(at) is none {
     toasts.show("Every instrument is in the water. Tap one to recall it.")
+  } else {
+    plan_changed()
   }
 }
 
@@ -60,6 +71,8 @@ pub fn launch_along(stroke: [Vec2]) {
 
   if @sea.launch(patrol) is none {
     toasts.show("Every submersible is in the water. Tap one to recall it.")
+  } else {
+    plan_changed()
   }
 }
 

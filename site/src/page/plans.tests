@@ -1,0 +1,133 @@
+// What the page says of links, starting from an empty sea.
+import math { tau }
+import shading { Vec2, direction, vec2 }
+import test_tabs { BrowserTab, css, open_blank_tab, wait }
+import ./lens { Lens }
+
+with test_tabs
+
+const sight = Lens {}
+
+fn point_at(tab: BrowserTab, place: Vec2) {
+  at = sight.to_window(place).to_f64()
+  tab.point_at(css("canvas"), at.x, at.y)
+}
+
+fn begin(tab: BrowserTab, stroke: [Vec2]) {
+  point_at(tab, stroke[0])
+  tab.pointer_down()
+  for place in stroke[1..] { point_at(tab, place) }
+}
+
+fn touch(tab: BrowserTab, stroke: [Vec2]) {
+  begin(tab, stroke)
+  tab.pointer_up()
+}
+
+fn oval(y: F32, height: F32) -> List<Vec2> {
+  List.filled_by(48, k => vec2(830, y) + direction(F32(k) / 48 * tau) * vec2(80, height))
+}
+
+fn ring(y: F32) -> List<Vec2> { oval(y, 80) }
+
+fn fleet(tab: BrowserTab) -> List<Text> { tab.texts(css(".name")) }
+
+// A craft's name is drawn 30 below it, unless another is in the way.
+fn seen_at(tab: BrowserTab, name: Str) -> Vec2 {
+  box = tab.bounding_boxes(css(".name"))[fleet(tab).find(name) else panic("it's in the water")]
+  sight.to_trench(box.x + box.width / 2.0, box.y + box.height / 2.0) - vec2(0, 30)
+}
+
+fn pick(tab: BrowserTab, name: Str) {
+  touch(tab, [seen_at(tab, name)])
+  expect tab.has_text(css(".inspector h2"), "{name} holds")
+}
+
+fn link_of(tab: BrowserTab, name: Str) -> Text {
+  pick(tab, name)
+  tab.texts(css(".route")).join("")
+}
+
+fn totals(tab: BrowserTab) -> Text { tab.texts(css(".totals"))[0] }
+
+// The world is left paused.
+fn play(tab: BrowserTab, time: Duration) {
+  tab.click("8×")
+  wait(time / 8)
+  tab.click("Pause")
+}
+
+// The opening fleet is recalled, so the next instrument is the fifth.
+fn open_empty() -> BrowserTab {
+  tab = open_blank_tab()
+  tab.add_gpu()
+  tab.set_gpu_drawing(false)
+  tab.set_frame_rate(4)
+  tab.resize(1280, 800)
+  tab.visit("/")
+  tab.click("Pause")
+  wait(500ms)
+  for station in [vec2(640, 160), vec2(385, 385), vec2(610, 610), vec2(960, 150)] {
+    touch(tab, [station])
+    tab.click("Recall")
+  }
+
+  for name in ["Minnow", "Limpet"] {
+    pick(tab, name)
+    tab.click("Recall")
+  }
+
+  play(tab, 30s)
+  pick(tab, "Pipit")
+  tab.click("Recall")
+  play(tab, 30s)
+  expect fleet(tab) == []
+  tab
+}
+
+// No time passes after the drop.
+fn open_two_rings(pipit_y: F32) -> BrowserTab {
+  tab = open_empty()
+  for y in [140, pipit_y] {
+    touch(tab, ring(y))
+    play(tab, 4s)
+  }
+
+  touch(tab, [vec2(830, pipit_y + 130)])
+  tab
+}
+
+fn links(tab: BrowserTab) -> List<Text> { fleet(tab).map(name => link_of(tab, name)) }
+
+test "each panel says how its craft is linked, until a recall cuts the chain" {
+  set_time_limit(240s)
+  tab = open_two_rings(310)
+  expect links(tab)
+    == ["Linked directly.", "Linked through Minnow.", "Linked through Pipit, Minnow."]
+  expect totals(tab).ends_with("on the way")
+
+  pick(tab, "Minnow")
+  tab.click("Recall")
+  expect links(tab) == ["", "Cut off, 2,410 m from the buoy.", "Cut off, 4,890 m from the buoy."]
+  expect totals(tab).ends_with("on the way · 1 cut off")
+}
+
+test "a weak join is named, and isn't counted as cut off" {
+  set_time_limit(240s)
+  tab = open_two_rings(355)
+  expect links(tab)[1..]
+    == ["Weakly linked through Minnow.", "Weakly linked through Pipit, Minnow."]
+  expect totals(tab).ends_with("on the way")
+}
+
+test "the totals count the instruments that are cut off, and no submersibles" {
+  set_time_limit(240s)
+  tab = open_two_rings(395)
+  touch(tab, [vec2(830, 267)])
+  expect totals(tab).ends_with(" · 1 cut off")
+  touch(tab, [vec2(1200, 267)])
+  expect totals(tab).ends_with(" · 2 cut off")
+  play(tab, 6s)
+  expect link_of(tab, "5") == "Cut off, 3,700 m from Minnow's loop."
+  expect link_of(tab, "6") == "Linked through Minnow."
+}
