@@ -203,7 +203,7 @@ test "a craft's copy can be followed, with eight permits on show, and the craft 
   expect tab.count(css(".permit")) == 8 and tab.count(css(".retired .permit")) >= 4
 }
 
-test "copies glow around their carrier, loops are dotted, and the totals are right" {
+test "copies glow around their carrier, loops are drawn, and the totals are right" {
   set_time_limit(480s)
   tab = open_trench()
   sea = twin()
@@ -218,6 +218,22 @@ test "copies glow around their carrier, loops are dotted, and the totals are rig
   :patrol(patrol) = sea.fleet[limpet - 1].job else panic("Limpet is a submersible")
   expect patrol.points[30..36].all(dot => color_at(tab, dot).0 > 60)
   expect tab.texts(css(".totals")) == ["18% charted · 76 delivered · 29 on the way"]
+}
+
+test "a paused chart draws the gap to a station that's cut off at once" {
+  set_time_limit(480s)
+  tab = open_trench()
+  tab.click("Pause")
+  in_the_gap = vec2(1216, 230.8)
+  expect is_gray(tab, in_the_gap)
+
+  // Without Minnow no loop is linked, so the gap runs from the new station to the buoy.
+  touch(tab, [twin().place_of(minnow)])
+  tab.click("Recall")
+  touch(tab, [vec2(1320, 280)])
+  wait(50ms)
+  (red, _, blue) = color_at(tab, in_the_gap)
+  expect red > blue + 40
 }
 
 test "word of a delivery flashes gold where it's heard" {

@@ -3,6 +3,7 @@ import shading { Camera2d, Vec2, rgb }
 import widgets/toasts
 import ../picture/ink
 import ../picture/plankton { Plankton }
+import ../picture/routes
 import ../picture/scene { Scene }
 import ../picture/sketch { Sketch }
 import ../picture/vessels
@@ -91,6 +92,7 @@ pub fn advance(real_seconds: F32) {
 pub fn seen_by(camera: Camera2d, take overlay: Sketch) -> Scene {
   time = F32(@sea.time)
   if @selected is some(id) and @sea.craft(id) is not none { show_range(edit overlay, id) }
+  routes.sketch_all(edit overlay, @sea, @links, @selected)
   vessels.sketch_all(edit overlay, @sea, time)
   @motes.sketch(edit overlay, @sea, @followed, time)
   Scene {

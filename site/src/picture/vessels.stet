@@ -1,4 +1,4 @@
-// The buoy, the instruments, the submersibles and their loops.
+// The buoy, the instruments and the submersibles.
 import shading { Rgb, Vec2, clamp, fract, rgb, sin, srgb, vec2 }
 import ../rules/carrier { CarrierId }
 import ../sea/craft { Craft }
@@ -21,11 +21,12 @@ pub fn glow_of(instrument: CarrierId) -> Rgb { srgb(glows[glow_number(instrument
 // style.css has a class for each of these, in the same color.
 pub fn glow_number(instrument: CarrierId) -> Int { instrument.floor_mod(glows.size) }
 
-fn hull_of(submersible: CarrierId) -> Rgb { srgb(hulls[(submersible + 1).floor_mod(hulls.size)]) }
+pub fn hull_of(submersible: CarrierId) -> Rgb {
+  srgb(hulls[(submersible + 1).floor_mod(hulls.size)])
+}
 
 pub fn sketch_all(edit sketch: Sketch, sea: Expedition, time: F32) {
   sketch.place(Vec2.zero())
-  for craft in sea.fleet { patrol_loop(edit sketch, craft) }
   for (a, b) in meetings.pairs_in_range(sea.network) {
     if sea.network.carriers[a].kind == :submersible {
       link(edit sketch, sea.place_of(a), sea.place_of(b), time)
@@ -39,12 +40,6 @@ pub fn sketch_all(edit sketch: Sketch, sea: Expedition, time: F32) {
     } else {
       submersible(edit sketch, craft, time)
     }
-  }
-}
-
-fn patrol_loop(edit sketch: Sketch, craft: Craft) {
-  if craft.job is :patrol(patrol) and craft.stage != :homeward {
-    for point in patrol.points { sketch.dot(point, 1, hull_of(craft.id) * 0.5) }
   }
 }
 

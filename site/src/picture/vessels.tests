@@ -28,15 +28,6 @@ test "a submersible faces the way that it's going" {
   expect is_like(look(sea, at + vec2(way * -12, 2)), hull_of(id))
 }
 
-test "a loop is dotted until its submersible is recalled" {
-  var sea = Expedition()
-  patrol = opening.oval(vec2(800, 400), vec2(100, 100), 0)
-  id = sea.launch(patrol) else panic("none were out")
-  expect patrol.points.all(dot => is_like(look(sea, dot), hull_of(id) * 0.5))
-  sea.recall(id)
-  expect patrol.points.all(dot => look(sea, dot) == black)
-}
-
 test "a link joins a submersible to the buoy while it's in range" {
   var sea = Expedition()
   id = sea.launch(opening.oval(vec2(800, 400), vec2(0, 100), 0)) else panic("none were out")
