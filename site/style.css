@@ -1,7 +1,7 @@
 @import "stet/look";
 @palette { color: #ffc94d }
 
-:root { --font-size: 14px; --font-heading: Georgia, "Times New Roman", serif; --gold: #ffc94d; }
+:root { --font-size: 14px; --font-heading: Georgia, "Times New Roman", serif; --gold: #ffc94d; --alarm: #ff6659; }
 html, body, main { margin: 0; height: 100%; overflow: hidden; background: #101113; }
 main { position: relative; color: #eef1f5; font-variant-numeric: tabular-nums; }
 canvas { position: fixed; inset: 0; width: 100%; height: 100%; touch-action: none; cursor: crosshair; }
@@ -19,7 +19,15 @@ canvas { position: fixed; inset: 0; width: 100%; height: 100%; touch-action: non
 
 .lettering span { position: fixed; top: 0; left: 0; will-change: transform; translate: -50% -50%; white-space: nowrap; pointer-events: none; user-select: none; }
 .lettering .depth { left: 0.6rem; translate: 0 -50%; font-size: 0.75rem; color: #8d939c; }
-.name { font-size: 0.7rem; color: #eef3f9; text-shadow: 0 1px 2px black; }
+/* names.stet sizes each name for this font. Its border is drawn like its loop or station. */
+.name {
+  box-sizing: border-box; display: flex; align-items: center; justify-content: center; gap: 2px;
+  font: 600 11px/1 var(--font-sans); background: #0c0e12; border: 1px solid #ffffff40; border-radius: 8px;
+}
+.name.weak { border: 1px dashed white; }
+.name.cut_off { border: 1px dotted var(--alarm); }
+.state { flex: none; width: 1em; height: 1em; color: white; stroke-width: 3.5; }
+.cut_off .state { color: var(--alarm); }
 .rumor {
   width: 1.9rem; border: 1px dashed; border-radius: 50%; color: #a3a9b3;
   font: italic 1.1rem/1.75rem var(--font-heading); text-align: center;

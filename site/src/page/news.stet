@@ -4,6 +4,7 @@ import shading { Vec2, vec2 }
 import ../sea/trench
 import ../sea/wonders { Wonder }
 import ./helm
+import ./names { Names }
 import ./world
 
 const headlines_shown = 3
@@ -48,14 +49,7 @@ pub view Lettering() {
     for wonder in @unfound key wonder.name {
       <Label class="rumor" place={wonder.place()} text="?"/>
     }
-    for craft in world.sea.fleet {
-      // An instrument goes by its number alone, so as not to cover what it has found.
-      <Label
-        class="name"
-        place={craft.at + vec2(0, 30)}
-        text={craft.name.strip_prefix("Instrument ") else craft.name}
-      />
-    }
+    <Names/>
   </div>
 }
 

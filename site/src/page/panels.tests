@@ -132,3 +132,25 @@ test "a loop that's begun in the water can be drawn across the headlines, and en
   tab.pointer_up()
   expect tab.texts(css(".name"))[7..] == ["Sprat"]
 }
+
+test "each name fits its tag, and none covers another, even with the whole fleet at the buoy" {
+  set_time_limit(120s)
+  (width, height) = each((390, 750), (1280, 800))
+  tab = open_sized(width, height)
+  tab.click("Pause")
+  (x, y) = (F64(width) / 2.0, F64(height) / 2.0 + 60.0)
+  for _ in 0..12 { tap(tab, x, y) }
+  for _ in 0..9 {
+    tab.pointer_down()
+    tab.point_at(css("canvas"), x + 150.0, y)
+    tab.pointer_up()
+    tab.point_at(css("canvas"), x, y)
+  }
+
+  names = tab.bounding_boxes(css(".name"))
+  expect names.size == 28
+  for k, name in names {
+    expect names.count(other => overlap(name, other)) == 1
+    expect not tab.overflows_horizontally(css(".name:nth-child({k + 1})"))
+  }
+}

@@ -131,3 +131,12 @@ test "the totals count the instruments that are cut off, and no submersibles" {
   expect link_of(tab, "5") == "Cut off, 3,700 m from Minnow's loop."
   expect link_of(tab, "6") == "Linked through Minnow."
 }
+
+test "a name is marked if its craft is weakly linked or cut off" {
+  set_time_limit(240s)
+  tab = open_two_rings(355)
+  touch(tab, [vec2(1200, 267)])
+  marked = ["linked", "weak", "cut_off"].map(state => tab.texts(css(".name.{state}")))
+  expect marked == [["Minnow"], ["Pipit", "5"], ["6"]]
+  expect tab.count(css(".name svg")) == 3 and tab.count(css(".name.linked svg")) == 0
+}

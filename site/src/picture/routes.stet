@@ -24,7 +24,7 @@ pub fn sketch_all(
   for craft in sea.fleet {
     link = links.get(craft.id) else continue
     if craft.job is :patrol(patrol) {
-      draw_line(edit sketch, patrol.points, link.state(), vessels.hull_of(craft.id) * 0.5)
+      draw_line(edit sketch, patrol.points, link.state(), vessels.hull_of(craft) * 0.5)
     }
 
     if craft.station() is some(station) {

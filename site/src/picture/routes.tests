@@ -41,7 +41,9 @@ test "a loop is drawn in its submersible's color, until that's recalled" {
   patrol = ring(400)
   id = sea.launch(patrol) else panic("none were out")
   clear_of_the_gap = patrol.points.filter(dot => dot.y > 330)
-  expect clear_of_the_gap.all(dot => is_like(seen_at(drawn(sea), dot), vessels.hull_of(id) * 0.5))
+  expect clear_of_the_gap.all(
+    dot => is_like(seen_at(drawn(sea), dot), vessels.hull_of(sea.fleet[0]) * 0.5)
+  )
   sea.recall(id)
   expect patrol.points.all(dot => seen_at(drawn(sea), dot) == black)
 }

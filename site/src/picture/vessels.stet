@@ -12,7 +12,12 @@ import ./sketch { Sketch }
 pub const gold = rgb(1, 0.6, 0.1)
 const steel = rgb(0.45, 0.5, 0.56)
 const glass = rgb(0.01, 0.04, 0.08)
-const hulls: [u32; _] = [0xffd23f, 0xff7f50, 0xf2efe4, 0x7fe0c3, 0xff9ec4, 0x9db8ff]
+
+const hulls: [u32; _] = [
+  0xffd23f, 0xff7f50, 0xf2efe4, 0x7fe0c3, 0xff9ec4, 0x9db8ff, 0xa6e23c, 0xe070ff, 0x2cc4f0,
+  0xc9a27a, 0x35c46a, 0xff5c8a,
+]
+
 const glows: [u32; _] = [0x5cffb0, 0x4fdcff, 0xff7ad9, 0xb8ff5c, 0xb49bff]
 
 // An instrument's readings all glow in the color of its lamp.
@@ -21,8 +26,13 @@ pub fn glow_of(instrument: CarrierId) -> Rgb { srgb(glows[glow_number(instrument
 // style.css has a class for each of these, in the same color.
 pub fn glow_number(instrument: CarrierId) -> Int { instrument.floor_mod(glows.size) }
 
-pub fn hull_of(submersible: CarrierId) -> Rgb {
-  srgb(hulls[(submersible + 1).floor_mod(hulls.size)])
+// No two submersibles in the water have the same name, so a hull's color goes by that.
+pub fn hull_of(submersible: Craft) -> Rgb {
+  srgb(hulls[expedition.names.find(submersible.name) else panic("it's a submersible")])
+}
+
+pub fn color_of(craft: Craft) -> Rgb {
+  if craft.kind() == :instrument { glow_of(craft.id) } else { hull_of(craft) }
 }
 
 pub fn sketch_all(edit sketch: Sketch, sea: Expedition, time: F32) {
@@ -79,7 +89,7 @@ fn instrument(edit sketch: Sketch, craft: Craft, time: F32) {
 }
 
 fn submersible(edit sketch: Sketch, craft: Craft, time: F32) {
-  hull = hull_of(craft.id)
+  hull = hull_of(craft)
   blade = vec2(0, sin(time * 22) * 6)
   sketch.place(craft.at, facing: clamp(craft.heading.x * 6, -1, 1), slope: craft.heading.y * 0.45)
   sketch.beam(vec2(17, 1), vec2(52, 3), 5, 30, rgb(0.22, 0.2, 0.13))

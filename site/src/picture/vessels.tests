@@ -25,7 +25,7 @@ test "a submersible faces the way that it's going" {
   _ = sea.advance(2)
   at = sea.place_of(id)
   expect is_like(look(sea, at + vec2(way * 10, 2)), glass)
-  expect is_like(look(sea, at + vec2(way * -12, 2)), hull_of(id))
+  expect is_like(look(sea, at + vec2(way * -12, 2)), hull_of(sea.fleet[0]))
 }
 
 test "a link joins a submersible to the buoy while it's in range" {
@@ -35,4 +35,17 @@ test "a link joins a submersible to the buoy while it's in range" {
   expect sea.place_of(id).y - trench.hydrophone.y < 80 and look(sea, vec2(800, 75)).b > 0.2
   _ = sea.advance(0.125)
   expect look(sea, vec2(800, 75)) == black
+}
+
+test "no two submersibles look alike, whichever have been recalled and replaced" {
+  var sea = Expedition()
+  patrol = opening.oval(vec2(800, 400), vec2(100, 100), 0)
+  for round in 0..12 {
+    while sea.launch(patrol) is not none {}
+    colors = sea.fleet.map(hull_of)
+    expect colors.size == 12
+    expect colors.all(color => colors.count(other => is_like(color, other)) == 1)
+    sea.recall(sea.fleet[round * 5 % 12].id)
+    _ = sea.advance(10)
+  }
 }

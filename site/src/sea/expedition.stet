@@ -15,7 +15,7 @@ const beats_per_reading = 16
 
 pub const most_instruments = 16
 
-const names: List<Text> = [
+pub const names: List<Text> = [
   "Minnow", "Pipit", "Limpet", "Sprat", "Winkle", "Guppy", "Cockle", "Dab", "Blenny", "Smelt",
   "Goby", "Krill",
 ]

@@ -1,0 +1,53 @@
+// Each craft's name is on a tag below it, in its color, and marked if it isn't firmly linked.
+import icons { Icon }
+import shading { vec2 }
+import ../picture/vessels
+import ../sea/craft { Craft }
+import ../sea/linkage { State }
+import ./helm
+import ./tags { Tag }
+import ./world
+
+pub view Names() {
+  // Instruments go first, so that their tags stay still as submersibles pass.
+  live placed = tags.spread(
+    world.sea.fleet.sorted_by(craft => craft.kind() != :instrument).map(wanted_tag),
+    helm.sight.window,
+  )
+
+  <div>
+    for craft in world.sea.fleet {
+      tag = @placed.get(craft.id) else continue
+      color = vessels.color_of(craft).to_srgb() * 255
+      <span
+        class="name {state_of(craft)?.name else "recalled"}"
+        style.transform="translate({tag.middle.x}px, {tag.middle.y}px)"
+        style.width="{tag.width}px"
+        style.height="{tags.height}px"
+        style.color="rgb({color.r} {color.g} {color.b})"
+      >
+        if state_of(craft) is some(state) { <StateMark state={state}/> }
+        {short_name(craft)}
+      </span>
+    }
+  </div>
+}
+
+pub view StateMark(state: State) {
+  if state == :weak { <Icon class="state" name={icons.equal_approximately}/> }
+  if state == :cut_off { <Icon class="state" name={icons.x}/> }
+}
+
+fn state_of(craft: Craft) -> State? { world.links.get(craft.id)?.state() }
+
+// An instrument goes by its number alone, so as not to cover what it has found.
+fn short_name(craft: Craft) -> Text { craft.name.strip_prefix("Instrument ") else craft.name }
+
+fn wanted_tag(craft: Craft) -> Tag {
+  mark = if (state_of(craft) else :linked) == :linked { 0 } else { 13 }
+  Tag {
+    craft: craft.id,
+    middle: helm.sight.to_window(craft.at + vec2(0, 30)),
+    width: F32(short_name(craft).size * 7 + 10 + mark),
+  }
+}
