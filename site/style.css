@@ -15,7 +15,12 @@ canvas { position: fixed; inset: 0; width: 100%; height: 100%; touch-action: non
 .masthead h1 { font-size: 1.8rem; font-style: italic; line-height: 1.1; }
 .masthead p { margin: 0; color: inherit; }
 .controls { display: grid; justify-items: end; gap: 0.2rem; }
-.controls button { pointer-events: auto; }
+.masthead button { pointer-events: auto; }
+.waiting { flex: 0 0 100%; }
+.waiting p {
+  display: inline-flex; align-items: center; gap: 0.7rem; padding: 0.25rem 0.3rem 0.25rem 0.7rem;
+  background: #0c0e12d8; border: 1px solid var(--gold); border-radius: 10px;
+}
 
 .lettering span { position: fixed; top: 0; left: 0; will-change: transform; translate: -50% -50%; white-space: nowrap; pointer-events: none; user-select: none; }
 .lettering .depth { left: 0.6rem; translate: 0 -50%; font-size: 0.75rem; color: #8d939c; }
@@ -61,6 +66,8 @@ canvas { position: fixed; inset: 0; width: 100%; height: 100%; touch-action: non
 .retired .permit { background: none; box-shadow: 0 0 0 1px var(--gold); }
 .memory { display: grid; grid-template-columns: repeat(8, 1fr); gap: 3px; }
 .memory > * { height: 1.7rem; min-height: 0; min-width: 0; padding: 0; border-radius: 5px; background: var(--glow, #ffffff12); color: #08101a; text-align: center; }
+.orders { display: flex; flex-wrap: wrap; gap: 3px; }
+.orders button { flex: auto; }
 .glow-0 { --glow: #5cffb0; }
 .glow-1 { --glow: #4fdcff; }
 .glow-2 { --glow: #ff7ad9; }
@@ -81,4 +88,5 @@ canvas { position: fixed; inset: 0; width: 100%; height: 100%; touch-action: non
   .masthead h1 { font-size: 1.4rem; }
   .controls { display: flex; align-items: center; gap: 0.7rem; font-size: 0.75rem; }
   .controls .segmented { flex: none; }
+  .waiting { font-size: 0.75rem; }
 }

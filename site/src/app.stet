@@ -47,7 +47,7 @@ task play {
 }
 
 view Page() {
-  <main class="dark">
+  <main class="dark" on.keydown.escape={world.stop_waiting()}>
     <Trench/>
     <Lettering/>
     <Masthead/>
@@ -65,6 +65,7 @@ view Page() {
 
 view Trench() {
   <canvas
+    id="chart"
     role="img"
     aria-label="A gray chart of an ocean trench, which is colored in as submersibles carry glowing readings up to a buoy."
     tabindex="0"

@@ -32,6 +32,8 @@ pub fn show() { @is_shown = true }
 
 pub fn hide() { @is_shown = false }
 
+pub fn abandon() { @corners.clear() }
+
 pub fn press(event: KeyEvent) {
   order = @listener.press(event, commands) else return
 
@@ -41,8 +43,8 @@ pub fn press(event: KeyEvent) {
   match order {
     :move(way) => move(way)
     :tap => tap()
-    :lay_corner => @corners.push(@place)
-    :abandon => @corners.clear()
+    :lay_corner => if world.takes_loops { @corners.push(@place) }
+    :abandon => abandon()
   }
 }
 
@@ -54,7 +56,7 @@ fn move(way: Vec2) {
 
 fn tap() {
   if not @corners.is_empty() {
-    world.launch_along(@corners + [@place])
+    world.finish_loop(@corners + [@place])
     @corners.clear()
   } else if not news.headlines_cover(F64(@pixel.x), F64(@pixel.y)) {
     world.tap(@place, world.craft_near(@place))

@@ -55,12 +55,18 @@ pub fn move(event: PointerEvent) {
 pub fn lift(event: PointerEvent) {
   @pointers.lift(event)
   if @stroke.size == 1 and not @pressed_headlines { world.tap(@stroke[0], @pressed_craft) }
-  if @stroke.size > 1 { world.launch_along(@stroke) }
+  if @stroke.size > 1 { world.finish_loop(@stroke) }
   @stroke.clear()
 }
 
 pub fn cancel(event: PointerEvent) {
   @pointers.cancel(event)
+  @stroke.clear()
+}
+
+// The rest of the gesture does nothing.
+pub fn abandon() {
+  @pointers = Pointers.new()
   @stroke.clear()
 }
 
@@ -71,14 +77,15 @@ pub fn preview() -> Sketch { guides_for(@stroke, @hovered) }
 // Shows the loop that's being drawn, or else what an instrument would reach from the aim.
 pub fn guides_for(drawn: [Vec2], aim: Vec2?) -> Sketch {
   var guides = Sketch()
+  if drawn.size > 1 and not world.takes_loops { return guides }
   for k in 1..drawn.size {
     guides.line(trench.in_open_water(drawn[k - 1]), trench.in_open_water(drawn[k]), 1.8, gray(0.9))
   }
 
   if drawn.size > 1 {
     for id, _ in world.sea.network.carriers { world.show_range(edit guides, id) }
-  } else if aim is some(at) and trench.is_water(at) {
-    if world.craft_near(at) is some(id) {
+  } else if aim is some(at) and trench.is_water(at) and world.takes_taps {
+    if world.awaited is none and world.craft_near(at) is some(id) {
       world.show_range(edit guides, id)
     } else {
       guides.ring(trench.in_open_water(at), chart.reach, gray(0.07))

@@ -6,6 +6,7 @@ import ../sea/chart
 import ../sea/craft { Craft }
 import ../sea/tracking
 import ../sea/trench
+import ./waiting
 import ./world
 
 pub view Inspector() {
@@ -62,7 +63,17 @@ view Memory(craft: Craft) {
     for slot in carrier.copies.size..carrier.kind.memory { <span></span> }
   </div>
   <p class="muted">"Each copy shows its permits. Pick one to follow it."</p>
-  <button class="small" disabled={craft.stage == :homeward} on.click={world.recall(craft.id)}>
-    "Recall"
-  </button>
+  <div class="orders">
+    <button
+      class="small"
+      disabled={craft.stage == :homeward}
+      on.click={waiting.begin(craft, by_keys: event.click_count == 0)}
+    >
+      if craft.kind() == :submersible { "New loop" } else { "Move" }
+    </button>
+    <button class="small" disabled={craft.stage == :homeward} on.click={world.recall(craft.id)}>
+      "Recall"
+    </button>
+    <button class="small" on.click={world.close_panel()}>"Close"</button>
+  </div>
 }

@@ -2,6 +2,7 @@
 import icons { Icon }
 import ../rules/network { buoy }
 import ./crosshair
+import ./waiting { Waiting }
 import ./world
 
 pub view Masthead() {
@@ -32,17 +33,28 @@ pub view Masthead() {
       </div>
       <Hint/>
     </div>
+    <Waiting/>
   </header>
 }
 
 view Hint() {
   <p>
     if not crosshair.is_shown {
-      <b>"Tap"</b>" to drop an instrument. "<b>"Drag"</b>" to draw a patrol loop."
+      match world.awaited?.kind {
+        none => { <b>"Tap"</b>" to drop an instrument. "<b>"Drag"</b>" to draw a patrol loop." }
+        some(:instrument) => { <b>"Tap"</b>" the water to send it there." }
+        some(_) => { <b>"Drag"</b>" to draw the loop." }
+      }
     } else if crosshair.corners.is_empty() {
-      <b>"W A S D"</b>" aim. "<b>"Enter"</b>" drops or picks. "<b>"Space"</b>" starts a loop."
+      <b>"W A S D"</b>" aim. "
+      match world.awaited?.kind {
+        none => { <b>"Enter"</b>" drops or picks. "<b>"Space"</b>" starts a loop." }
+        some(:instrument) => { <b>"Enter"</b>" sends it there." }
+        some(_) => { <b>"Space"</b>" starts the loop." }
+      }
     } else {
-      <b>"Space"</b>" lays a corner. "<b>"Enter"</b>" launches. "<b>"Esc"</b>" cancels."
+      finishes = if world.awaited is none { "launches" } else { "finishes" }
+      <b>"Space"</b>" lays a corner. "<b>"Enter"</b>" {finishes}. "<b>"Esc"</b>" cancels."
     }
   </p>
 }

@@ -140,3 +140,81 @@ test "a name is marked if its craft is weakly linked or cut off" {
   expect marked == [["Minnow"], ["Pipit", "5"], ["6"]]
   expect tab.count(css(".name svg")) == 3 and tab.count(css(".name.linked svg")) == 0
 }
+
+// ## New orders
+
+const waiting_for_pipit = "Waiting for Pipit's new loop."
+
+fn permits(tab: BrowserTab) -> List<Text> { tab.texts(css(".memory button")) }
+
+test "a new loop links its submersible at once, and nothing moves until the world does" {
+  set_time_limit(240s)
+  tab = open_two_rings(395)
+  play(tab, 60s)
+  pick(tab, "Pipit")
+  expect tab.is_visible("Pipit holds 10 of 24 copies") and tab.count(css(".orders button")) == 3
+  (held, at) = (permits(tab), seen_at(tab, "Pipit"))
+
+  tab.click("New loop")
+  expect tab.is_visible(waiting_for_pipit) and tab.is_visible("Drag to draw the loop.")
+  touch(tab, oval(350, 130))
+  expect not tab.is_visible(waiting_for_pipit)
+  expect tab.is_visible("Hasn't met the buoy since it moved.")
+  expect permits(tab) == held and (seen_at(tab, "Pipit") - at).length() < 0.1
+  expect links(tab)
+    == ["Linked directly.", "Linked through Minnow.", "Linked through Pipit, Minnow."]
+  expect totals(tab).ends_with("10 on the way")
+
+  pick(tab, "Minnow")
+  tab.click("Recall")
+  expect tab.is_disabled("New loop")
+}
+
+test "with the whole fleet in the water, an instrument can be moved and a loop redrawn" {
+  set_time_limit(240s)
+  tab = open_empty()
+  touch(tab, [vec2(830, 700)])
+  for k in 0..15 { touch(tab, [vec2(F32(200 + k * 10), 60)]) }
+
+  play(tab, 30s)
+  pick(tab, "5")
+  expect fleet(tab).size == 16 and tab.is_visible("Instrument 5 holds 10 of 10 copies")
+  tab.click("Move")
+  expect tab.is_visible("Waiting for Instrument 5's new station.")
+  touch(tab, [vec2(1000, 100), vec2(1300, 100)])
+  expect fleet(tab).size == 16 and tab.is_visible("Waiting for Instrument 5's new station.")
+  touch(tab, [vec2(830, 60)])
+  expect tab.is_visible("Linked directly.") and totals(tab).ends_with(" · 15 cut off")
+
+  touch(tab, [vec2(1300, 300), vec2(1000, 300)])
+  play(tab, 6s)
+  for _ in 0..11 { touch(tab, [vec2(1000, 100), vec2(1300, 100)]) }
+  pick(tab, "Minnow")
+  tab.click("New loop")
+  touch(tab, ring(140))
+  expect fleet(tab).size == 28 and tab.is_visible("Linked directly.")
+  expect not tab.has_text(css("body"), "is in the water")
+}
+
+test "while the page waits for a loop, nothing is dropped or picked, until Escape" {
+  set_time_limit(240s)
+  tab = open_two_rings(310)
+  pick(tab, "Pipit")
+  tab.click("New loop")
+  touch(tab, [vec2(1200, 200)])
+  touch(tab, [seen_at(tab, "Minnow")])
+  touch(tab, [vec2(1200, 200), vec2(1230, 200)])
+  expect tab.is_visible("That loop is too small to patrol.") and tab.is_visible(waiting_for_pipit)
+  expect fleet(tab).size == 3 and tab.has_text(css(".inspector h2"), "Pipit holds")
+
+  tab.press("escape")
+  expect not tab.is_visible(waiting_for_pipit)
+  touch(tab, ring(700))
+  expect fleet(tab) == ["Minnow", "Pipit", "5", "Limpet"]
+  expect tab.is_visible("Linked through Minnow.") and tab.is_visible("Has never met the buoy.")
+
+  play(tab, 10s)
+  tab.click("Close")
+  expect tab.has_text(css(".inspector h2"), "Following reading")
+  expect fleet(tab) == ["Minnow", "Pipit", "5", "Limpet"]
+}

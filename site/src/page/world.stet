@@ -8,7 +8,8 @@ import ../picture/scene { Scene }
 import ../picture/sketch { Sketch }
 import ../picture/vessels
 import ../picture/wildlife
-import ../rules/carrier { CarrierId, ReadingId }
+import ../rules/carrier { CarrierId, Kind, ReadingId }
+import ../sea/craft { Craft }
 import ../sea/expedition { Expedition }
 import ../sea/linkage
 import ../sea/opening
@@ -22,10 +23,20 @@ pub var selected: CarrierId? = none
 pub var followed = tracking.worth_following(@sea)
 pub var shows_panels = true
 
+// The craft whose order the page is waiting for. It's always the one that's selected.
+pub data Awaited { id: CarrierId, name: Text, kind: Kind }
+
+pub var awaited: Awaited? = none
+pub live takes_loops = @awaited?.kind != :instrument
+pub live takes_taps = @awaited?.kind != :submersible
+
 // Links only change with the plan, so they aren't worked out on every frame.
 pub var links = linkage.links_of(@sea.fleet)
 
-fn plan_changed() { @links = linkage.links_of(@sea.fleet) }
+fn plan_changed() {
+  @links = linkage.links_of(@sea.fleet)
+  stop_waiting()
+}
 
 // The first screen should already have some color, and readings on the move.
 fn under_way() -> Expedition {
@@ -40,8 +51,19 @@ pub fn toggle_panels() { @shows_panels = not @shows_panels }
 
 pub fn follow(id: ReadingId) {
   @followed = id
-  @selected = none
+  close_panel()
 }
+
+pub fn close_panel() {
+  @selected = none
+  stop_waiting()
+}
+
+pub fn await_order(craft: Craft) {
+  @awaited = Awaited { id: craft.id, name: craft.name, kind: craft.kind() }
+}
+
+pub fn stop_waiting() { @awaited = none }
 
 pub fn recall(id: CarrierId) {
   @sea.recall(id)
@@ -54,6 +76,12 @@ pub fn craft_near(at: Vec2) -> CarrierId? {
 }
 
 pub fn tap(at: Vec2, craft: CarrierId?) {
+  if not @takes_taps { return }
+  if @awaited?.id is some(id) {
+    @sea.move_instrument(id, at)
+    return plan_changed()
+  }
+
   @selected = craft
   if craft is not none {
     @shows_panels = true
@@ -64,10 +92,16 @@ pub fn tap(at: Vec2, craft: CarrierId?) {
   }
 }
 
-pub fn launch_along(stroke: [Vec2]) {
+pub fn finish_loop(stroke: [Vec2]) {
+  if not @takes_loops { return }
   patrol = path.loop_along(stroke) else {
     toasts.show("That loop is too small to patrol.")
     return
+  }
+
+  if @awaited?.id is some(id) {
+    @sea.give_loop(id, patrol)
+    return plan_changed()
   }
 
   if @sea.launch(patrol) is none {
