@@ -22,15 +22,16 @@ canvas { position: fixed; inset: 0; width: 100%; height: 100%; touch-action: non
   background: #0c0e12d8; border: 1px solid var(--gold); border-radius: 10px;
 }
 
-.lettering span { position: fixed; top: 0; left: 0; will-change: transform; translate: -50% -50%; white-space: nowrap; pointer-events: none; user-select: none; }
+.lettering span, .forecast { position: fixed; top: 0; left: 0; will-change: transform; translate: -50% -50%; white-space: nowrap; pointer-events: none; user-select: none; }
 .lettering .depth { left: 0.6rem; translate: 0 -50%; font-size: 0.75rem; color: #8d939c; }
 /* names.stet sizes each name for this font. Its border is drawn like its loop or station. */
-.name {
+.name, .forecast {
   box-sizing: border-box; display: flex; align-items: center; justify-content: center; gap: 2px;
   font: 600 11px/1 var(--font-sans); background: #0c0e12; border: 1px solid #ffffff40; border-radius: 8px;
 }
-.name.weak { border: 1px dashed white; }
-.name.cut_off { border: 1px dotted var(--alarm); }
+.forecast { padding: 0.3rem 0.5rem; font-size: 12px; }
+.weak { border: 1px dashed white; }
+.cut_off { border: 1px dotted var(--alarm); }
 .state { flex: none; width: 1em; height: 1em; color: white; stroke-width: 3.5; }
 .cut_off .state { color: var(--alarm); }
 .rumor {

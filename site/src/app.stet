@@ -6,6 +6,7 @@ import extra/gestures
 import extra/zoomable/buttons
 import widgets/toasts
 import ./page/crosshair { Crosshair }
+import ./page/forecast { Forecast }
 import ./page/helm
 import ./page/lens
 import ./page/masthead { Masthead }
@@ -53,6 +54,7 @@ view Page() {
     <Masthead/>
     <Panels/>
     <Crosshair/>
+    <Forecast/>
     <buttons.Buttons
       can_zoom_in={helm.sight.zoom < lens.most_zoom}
       can_zoom_out={helm.sight.zoom > 1}

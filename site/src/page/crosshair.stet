@@ -26,7 +26,8 @@ var listener = shortcuts.Listener()
 // It belongs to the window and not to the chart, so it stays in sight however the view changes.
 var from_middle = Vec2.zero()
 live pixel = (helm.sight.window / 2 + @from_middle).max(Vec2.zero()).min(helm.sight.window)
-live place = helm.sight.to_trench(F64(@pixel.x), F64(@pixel.y))
+pub live place = helm.sight.to_trench(F64(@pixel.x), F64(@pixel.y))
+pub live stroke = @corners + [@place]
 
 pub fn show() { @is_shown = true }
 
@@ -56,14 +57,14 @@ fn move(way: Vec2) {
 
 fn tap() {
   if not @corners.is_empty() {
-    world.finish_loop(@corners + [@place])
+    world.finish_loop(@stroke)
     @corners.clear()
   } else if not news.headlines_cover(F64(@pixel.x), F64(@pixel.y)) {
     world.tap(@place, world.craft_near(@place))
   }
 }
 
-pub fn preview() -> Sketch { helm.guides_for(@corners + [@place], @place) }
+pub fn preview() -> Sketch { helm.guides_for(@stroke, @place) }
 
 pub view Crosshair() {
   if @is_shown {

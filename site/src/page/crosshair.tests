@@ -127,3 +127,15 @@ test "the crosshair stops at the edge of the window" {
   expect (box.x + box.width / 2.0 - 1260.0).abs() < 1.0
     and (box.y + box.height / 2.0 - 20.0).abs() < 1.0
 }
+
+test "the crosshair says how an instrument or its loop would be linked" {
+  tab = open_tab("/")
+  for key in ["tab"] + List.filled(10, "d") { tab.press(key) }
+  expect tab.texts(css(".forecast")) == ["Would be cut off"]
+
+  // The line stops about 550 m short of Limpet's loop, and then crosses it.
+  for key in ["space"] + List.filled(10, "a") { tab.press(key) }
+  expect tab.texts(css(".forecast")) == ["Would be weakly linked"]
+  for _ in 0..3 { tab.press("a") }
+  expect tab.texts(css(".forecast")) == ["Would be linked"]
+}

@@ -12,8 +12,8 @@ import ./world
 
 pub var sight = Lens {}
 var pointers = Pointers.new()
-var stroke: List<Vec2> = []
-var hovered: Vec2? = none
+pub var stroke: List<Vec2> = []
+pub var hovered: Vec2? = none
 
 // A tap is on what was there when it began, since a craft may have swum on by the time it ends.
 var pressed_craft: CarrierId? = none
@@ -41,13 +41,19 @@ pub fn press(event: PointerEvent) {
   at = @sight.to_trench(event.x, event.y)
   @pressed_craft = world.craft_near(at)
   @pressed_headlines = news.headlines_cover(event.client_x, event.client_y)
+  @hovered = if @pressed_headlines { none } else { at }
   @stroke.clear()
   if is_drawing { @stroke.push(at) }
 }
 
 pub fn move(event: PointerEvent) {
   at = @sight.to_trench(event.x, event.y)
-  @hovered = at
+
+  // A tap lands where it began, though the pointer may wobble.
+  if @stroke.size != 1 {
+    @hovered = if news.headlines_cover(event.client_x, event.client_y) { none } else { at }
+  }
+
   motion = @pointers.move(event) else return
   if @stroke.is_empty() { follow(motion) } else { @stroke.push(at) }
 }

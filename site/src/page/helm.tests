@@ -197,3 +197,11 @@ test "the keys alone drop an instrument, draw a loop, and pick and recall a craf
   tab.press("enter")
   expect tab.is_visible("Taking its copies home to the buoy.")
 }
+
+test "a finger that's down says how an instrument would be linked, until it's lifted" {
+  tab = open_tab("/")
+  tab.finger_down(canvas, 1000.0, 200.0)
+  expect tab.texts(css(".forecast")) == ["Would be cut off"]
+  tab.finger_up()
+  expect tab.count(css(".forecast")) == 0 and tab.has_text(css(".totals"), "1 cut off")
+}

@@ -218,3 +218,43 @@ test "while the page waits for a loop, nothing is dropped or picked, until Escap
   expect tab.has_text(css(".inspector h2"), "Following reading")
   expect fleet(tab) == ["Minnow", "Pipit", "5", "Limpet"]
 }
+
+// ## What a loop or a station would be
+
+fn forecast(tab: BrowserTab) -> Text { tab.texts(css(".forecast")).join("") }
+
+test "a loop that's being drawn would be linked, but not in place of the loop that links it" {
+  set_time_limit(240s)
+  tab = open_two_rings(310)
+  begin(tab, ring(480)[..3])
+  expect forecast(tab) == "Too small so far"
+  for place in ring(480)[3..] { point_at(tab, place) }
+  expect forecast(tab) == "Would be linked"
+  tab.pointer_up()
+
+  pick(tab, "Minnow")
+  tab.click("New loop")
+  point_at(tab, vec2(830, 300))
+  expect forecast(tab) == ""
+  begin(tab, ring(480))
+  expect forecast(tab) == "Would be cut off"
+  expect tab.is_visible("Linked directly.") and tab.count(css(".name.cut_off")) == 0
+  tab.pointer_up()
+  expect tab.count(css(".name.cut_off")) == 4
+}
+
+test "an instrument that's aimed says what it would be, unless a tap would pick or do nothing" {
+  set_time_limit(240s)
+  tab = open_two_rings(355)
+  aims = [vec2(830, 140), vec2(700, 355), vec2(830, 650), seen_at(tab, "Pipit"), vec2(200, 900)]
+  expect aims.map(aim => {
+    point_at(tab, aim)
+    forecast(tab)
+  }) == ["Would be linked", "Would be weakly linked", "Would be cut off", "", ""]
+
+  pick(tab, "5")
+  tab.click("Move")
+  expect forecast(tab) == ""
+  point_at(tab, seen_at(tab, "Minnow"))
+  expect forecast(tab) == "Would be linked"
+}

@@ -30,11 +30,13 @@ pub var awaited: Awaited? = none
 pub live takes_loops = @awaited?.kind != :instrument
 pub live takes_taps = @awaited?.kind != :submersible
 
-// Links only change with the plan, so they aren't worked out on every frame.
-pub var links = linkage.links_of(@sea.fleet)
+// The fleet as it was after the latest order. Links go by this, so that they aren't worked out on
+// every frame.
+pub var plan = @sea.fleet
+pub live links = linkage.links_of(@plan)
 
 fn plan_changed() {
-  @links = linkage.links_of(@sea.fleet)
+  @plan = @sea.fleet
   stop_waiting()
 }
 
