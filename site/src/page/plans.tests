@@ -258,3 +258,19 @@ test "an instrument that's aimed says what it would be, unless a tap would pick 
   point_at(tab, seen_at(tab, "Minnow"))
   expect forecast(tab) == "Would be linked"
 }
+
+// ## Easier to read
+
+test "the inspector leaves a stranded reading after a minute, unless it was picked" {
+  set_time_limit(240s)
+  tab = open_two_rings(395)
+  play(tab, 30s)
+  first = tab.texts(css(".inspector h2"))
+  play(tab, 50s)
+  expect tab.has_text(css(".inspector h2"), "Following") and tab.texts(css(".inspector h2")) != first
+
+  touch(tab, [vec2(830, 525)])
+  tab.click(css(".memory button:first-child"))
+  play(tab, 130s)
+  expect tab.texts(css(".inspector h2")) == first
+}

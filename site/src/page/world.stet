@@ -14,13 +14,14 @@ import ../sea/expedition { Expedition }
 import ../sea/linkage
 import ../sea/opening
 import ../sea/path
-import ../sea/tracking
+import ../sea/tracking { Follower }
 
 pub var sea = under_way()
 pub var speed = 1
 var motes = Plankton()
 pub var selected: CarrierId? = none
-pub var followed = tracking.worth_following(@sea)
+var follower = Follower(@sea)
+pub live followed = @follower.reading
 pub var shows_panels = true
 
 // The craft whose order the page is waiting for. It's always the one that's selected.
@@ -52,7 +53,7 @@ pub fn set_speed(times: Int) { @speed = times }
 pub fn toggle_panels() { @shows_panels = not @shows_panels }
 
 pub fn follow(id: ReadingId) {
-  @followed = id
+  @follower.pick(id)
   close_panel()
 }
 
@@ -121,8 +122,7 @@ pub fn advance(real_seconds: F32) {
   seconds = real_seconds * F32(@speed)
   events = @sea.advance(seconds)
   @motes.advance(@sea, events, seconds)
-  is_following = @followed is some(id) and @sea.network.readings.has(id)
-  if not is_following { @followed = tracking.worth_following(@sea) }
+  @follower.advance(@sea, events)
 }
 
 pub fn seen_by(camera: Camera2d, take overlay: Sketch) -> Scene {

@@ -2,6 +2,7 @@
 import ../rules/carrier { CarrierId, ReadingId }
 import ./craft { Craft }
 import ./expedition { Expedition, beats_per_second }
+import ./meetings { Event }
 
 pub data Share { key holder: CarrierId, name: Text, permits: Int }
 
@@ -14,9 +15,48 @@ pub fn shares(sea: Expedition, id: ReadingId) -> List<Share> {
 }
 
 // Prefers a reading that has set out but not arrived, and then the newest.
+fn appeal(sea: Expedition, id: ReadingId) -> (Bool, Bool, ReadingId) {
+  (sea.network.readings[id].delivery is none, shares(sea, id).size > 1, id)
+}
+
 pub fn worth_following(sea: Expedition) -> ReadingId? {
-  sea.network.readings.keys()
-    .max_by(id => (sea.network.readings[id].delivery is none, shares(sea, id).size > 1, id))
+  sea.network.readings.keys().max_by(id => appeal(sea, id))
+}
+
+const patience_seconds = 60.0
+
+// The reading that the inspector follows. `stirred_at` is when each reading was taken or last had a
+// permit move, for those where that was in the last minute.
+pub type Follower {
+  pub readonly reading: ReadingId?,
+  is_picked_by_hand: Bool = false,
+  chosen_at: F64,
+  stirred_at: Map<ReadingId, F64> = Map(),
+}
+
+pub fn Follower.new(sea: Expedition) -> Follower {
+  Follower { reading: worth_following(sea), chosen_at: sea.time }
+}
+
+pub fn Follower.pick(edit self, id: ReadingId) { (@reading, @is_picked_by_hand) = (id, true) }
+
+pub fn Follower.advance(edit self, sea: Expedition, events: [Event]) {
+  for event in events {
+    if event is :recorded(_, id, _) | :handed(_, _, id) | :discarded(_, id) {
+      @stirred_at[id] = sea.time
+    }
+  }
+
+  @stirred_at.retain((_, time) => sea.time - time < patience_seconds)
+  if @reading is some(id) and sea.network.readings.has(id) {
+    is_stranded = not @stirred_at.has(id) and sea.time - @chosen_at >= patience_seconds
+    if @is_picked_by_hand or not is_stranded { return }
+  }
+
+  // One stranded reading is only swapped for another if nothing is stirring.
+  next =
+    sea.network.readings.keys().max_by(id => (id != @reading, @stirred_at.has(id), appeal(sea, id)))
+  (@reading, @is_picked_by_hand, @chosen_at) = (next, false, sea.time)
 }
 
 pub fn reading_status(sea: Expedition, id: ReadingId) -> Text {
