@@ -14,7 +14,8 @@ canvas { position: fixed; inset: 0; width: 100%; height: 100%; touch-action: non
 }
 .masthead h1 { font-size: 1.8rem; font-style: italic; line-height: 1.1; }
 .masthead p { margin: 0; color: inherit; }
-.controls { display: grid; justify-items: end; gap: 0.2rem; }
+.controls { display: grid; grid-template-columns: 1fr auto; justify-items: end; gap: 0.2rem 0.5rem; }
+.controls > p { grid-column: 1 / -1; }
 .masthead button { pointer-events: auto; }
 .waiting { flex: 0 0 100%; }
 .waiting p {
@@ -68,15 +69,27 @@ canvas { position: fixed; inset: 0; width: 100%; height: 100%; touch-action: non
 .memory { display: grid; grid-template-columns: repeat(8, 1fr); gap: 3px; }
 .memory > * { height: 1.7rem; min-height: 0; min-width: 0; padding: 0; border-radius: 5px; background: var(--glow, #ffffff12); color: #08101a; text-align: center; }
 .orders { display: flex; flex-wrap: wrap; gap: 3px; }
-.orders button { flex: auto; }
+.orders button { flex: auto; padding-inline: 0.3rem; }
 .glow-0 { --glow: #5cffb0; }
 .glow-1 { --glow: #4fdcff; }
 .glow-2 { --glow: #ff7ad9; }
 .glow-3 { --glow: #b8ff5c; }
 .glow-4 { --glow: #b49bff; }
 
+.legend { width: min(36rem, 100vw - 1rem); max-width: none; padding: 0.9rem; font-size: 0.85rem; line-height: 1.35; pointer-events: auto; text-shadow: none; }
+.legend dl { display: grid; grid-template-columns: auto 1fr; align-items: start; gap: 0.6rem 0.9rem; margin: 0; }
+.legend dt, .sample { display: flex; align-items: center; gap: 0.4em; font-weight: 600; color: inherit; }
+.legend dd { margin: 0; }
+.legend button { margin-top: 0.7rem; }
+.word { --glow: var(--gold); }
+.sample { flex: 1; border-width: 0 0 2px; border-style: solid; }
+.sample.weak { border-width: 0 0 2px; border-style: dashed; }
+.sample.cut_off { border-width: 0 0 2px; border-style: dotted; border-color: white; }
+
 @media (max-height: 480px) {
   .inspector .muted, .news li + li { display: none; }
+  /* The panel has to scroll, so its buttons come first. */
+  .memory { order: 1; }
 }
 
 @media (max-width: 760px) {
@@ -89,5 +102,14 @@ canvas { position: fixed; inset: 0; width: 100%; height: 100%; touch-action: non
   .masthead h1 { font-size: 1.4rem; }
   .controls { display: flex; align-items: center; gap: 0.7rem; font-size: 0.75rem; }
   .controls .segmented { flex: none; }
-  .waiting { font-size: 0.75rem; }
+  .masthead hgroup { flex: 0 0 100%; }
+  .legend-button { position: absolute; top: 0.4rem; right: 1.2rem; height: 1.9rem; min-height: 0; padding-block: 0; }
+  .totals, .waiting, .legend { font-size: 0.75rem; }
+}
+
+/* In a small window the wait is shown over the title, where it hides no water. */
+@media (max-width: 760px), (max-height: 480px) {
+  .waiting { position: absolute; top: 0.2rem; left: 0.6rem; max-width: calc(100vw - 5.5rem); }
+  .waiting p { padding-block: 1px; line-height: 1.15; background: #0c0e12; }
+  .waiting button { min-height: 1.9rem; padding-block: 0; }
 }

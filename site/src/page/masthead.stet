@@ -2,6 +2,7 @@
 import icons { Icon }
 import ../rules/network { buoy }
 import ./crosshair
+import ./legend { Legend }
 import ./waiting { Waiting }
 import ./world
 
@@ -31,6 +32,7 @@ pub view Masthead() {
           </button>
         }
       </div>
+      <Legend/>
       <Hint/>
     </div>
     <Waiting/>

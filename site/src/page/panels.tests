@@ -154,3 +154,47 @@ test "each name fits its tag, and none covers another, even with the whole fleet
     expect not tab.overflows_horizontally(css(".name:nth-child({k + 1})"))
   }
 }
+
+fn is_inside(box: BoundingBox, width: Int, height: Int) -> Bool {
+  box.x >= 0.0
+    and box.y >= 0.0
+    and box.x + box.width <= F64(width)
+    and box.y + box.height <= F64(height)
+}
+
+test "the key explains permits, gold and the three states, and all of it fits any window" {
+  set_time_limit(240s)
+  (width, height) = each((320, 560), (390, 750), (640, 320), (844, 340), (1280, 800))
+  tab = open_sized(width, height)
+  expect tab.count(css("dialog")) == 0
+  tab.click("Key")
+  expect tab.texts(css("dialog dt")) == ["Permits", "Gold", "Linked", "Weakly linked", "Cut off"]
+  frame = tab.bounding_box(css("dialog"))
+  expect is_inside(frame, width, height) and not tab.overflows_horizontally(css("dialog"))
+  last = tab.bounding_box("Close the key")
+  expect last.y + last.height <= frame.y + frame.height
+
+  // A tap beside it only puts it away.
+  if each(false, true) {
+    tab.click("Close the key")
+  } else {
+    tab.point_at(css("dialog"), -4.0, 100.0)
+    tab.pointer_down()
+    tab.pointer_up()
+  }
+
+  expect tab.count(css("dialog")) == 0 and tab.count(css(".name")) == 7
+}
+
+test "in any window, a craft's buttons are in sight, and so is Cancel while the page waits" {
+  set_time_limit(240s)
+  (width, height) = each((320, 560), (390, 750), (640, 320), (844, 340), (960, 600))
+  tab = open_sized(width, height)
+  pick_minnow(tab)
+  panel = tab.bounding_box(css(".inspector"))
+  expect tab.bounding_boxes(css(".orders button"))
+    .all(button => button.y + button.height <= panel.y + panel.height)
+  tab.click("New loop")
+  expect is_inside(tab.bounding_box("Cancel"), width, height)
+  expect count_under_panels(tab, css("button:not(.panel button)")) == 0
+}
