@@ -307,3 +307,31 @@ test "after any orders, linked instruments are heard, and cut-off ones deliver n
   set_time_limit(120s)
   expect longest_silence_after_orders(each(0..30)) < 10 * minute
 }
+
+// Each ring is as far below the last as a firm join allows, and the first barely reaches the buoy.
+fn longest_silence_in_a_stretched_chain(seed: Int) -> Int {
+  var rng = random.new(seed), sea = Expedition(), stations = List<Vec2>()
+  var above = outline.of_place(trench.hydrophone), distance = 80, top: F32 = 120
+  while top < 720 {
+    radius = F32(40 + rng.below(40))
+    var center = vec2(830, top + radius)
+    while not outline.of_loop(opening.oval(center, vec2(radius, radius), 0))
+        .is_within(distance, above) {
+      center.y -= 1
+    }
+
+    launch(edit sea, center, vec2(radius, radius))
+    stations.push(center + vec2(radius, 0))
+    above = outline.of_loop(opening.oval(center, vec2(radius, radius), 0))
+    (distance, top) = (40, center.y + radius + 45)
+  }
+
+  silence = longest_silence(edit sea, stations, 30)
+  expect linkage.links_of(sea.fleet).all((_, link) => link.state() == :linked)
+  silence
+}
+
+test "an instrument on each loop of a chain is heard, though every link is at full stretch" {
+  set_time_limit(120s)
+  expect longest_silence_in_a_stretched_chain(each(0..20)) < 10 * minute
+}
