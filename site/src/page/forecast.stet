@@ -49,7 +49,7 @@ pub view Forecast() {
       room = vec2(90, 14)
       at = (helm.sight.to_window(prospect.at) - vec2(0, 48)).max(room).min(helm.sight.window - room)
       <span
-        class="forecast {prospect.state?.name else "small"}"
+        class="forecast {prospect.state?.name else "unfinished"}"
         style.transform="translate({at.x}px, {at.y}px)"
       >
         if prospect.state is some(state) { <StateMark state={state}/> }

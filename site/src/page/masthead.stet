@@ -43,14 +43,18 @@ view Hint() {
   <p>
     if not crosshair.is_shown {
       match world.awaited?.kind {
-        none => { <b>"Tap"</b>" to drop an instrument. "<b>"Drag"</b>" to draw a patrol loop." }
+        none => {
+          <b>"Tap"</b>" to drop an instrument. "<b>"Drag"</b>" to draw a patrol loop."
+        }
         some(:instrument) => { <b>"Tap"</b>" the water to send it there." }
         some(_) => { <b>"Drag"</b>" to draw the loop." }
       }
     } else if crosshair.corners.is_empty() {
       <b>"W A S D"</b>" aim. "
       match world.awaited?.kind {
-        none => { <b>"Enter"</b>" drops or picks. "<b>"Space"</b>" starts a loop." }
+        none => {
+          <b>"Enter"</b>" drops or picks. "<b>"Space"</b>" starts a loop."
+        }
         some(:instrument) => { <b>"Enter"</b>" sends it there." }
         some(_) => { <b>"Space"</b>" starts the loop." }
       }

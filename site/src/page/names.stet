@@ -45,9 +45,12 @@ fn short_name(craft: Craft) -> Text { craft.name.strip_prefix("Instrument ") els
 
 fn wanted_tag(craft: Craft) -> Tag {
   mark = if (state_of(craft) else :linked) == :linked { 0 } else { 13 }
+
+  // In a small window it hangs a little lower, or it would hide its craft.
+  below = max(30 / helm.sight.units_per_pixel(), 14)
   Tag {
     craft: craft.id,
-    middle: helm.sight.to_window(craft.at + vec2(0, 30)),
+    middle: helm.sight.to_window(craft.at) + vec2(0, below),
     width: F32(short_name(craft).size * 7 + 10 + mark),
   }
 }

@@ -267,7 +267,8 @@ test "the inspector leaves a stranded reading after a minute, unless it was pick
   play(tab, 30s)
   first = tab.texts(css(".inspector h2"))
   play(tab, 50s)
-  expect tab.has_text(css(".inspector h2"), "Following") and tab.texts(css(".inspector h2")) != first
+  expect tab.has_text(css(".inspector h2"), "Following")
+    and tab.texts(css(".inspector h2")) != first
 
   touch(tab, [vec2(830, 525)])
   tab.click(css(".memory button:first-child"))
