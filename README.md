@@ -70,7 +70,8 @@ These are **proved** of the `Network` in site/src/rules, which no other module c
   ever met it, it gets a last one just when it has the better sighting, as described below.
 - Carriers that stay as they are can't pass a last permit back and forth, or round in a circle.
 - A meeting with the buoy only counts within range, and not while the carrier is marked as on its
-  way out, as a new one is.
+  way out, as a new one is. One that's so marked counts as never having met the buoy.
+- Marking a carrier as on its way out again moves no carrier, permit, copy, word or sighting.
 - Only a submersible has a sighting, and only swaps it for a better one. That's of its own meeting
   with the buoy, or else a submersible in range had it already, through one hand fewer.
 - Until a carrier has word of the delivery, it keeps every permit that it doesn't hand on. So a
@@ -94,14 +95,17 @@ proved about who calls the methods, where a new carrier is put, or any number wi
 These are **only tested**:
 
 - Craft never jump, even by less than 384 m. They stay in the water, and go no faster than 1,440 m
-  a second. The tests watch them frame by frame, on generated loops and through recalls.
+  a second. The tests watch them frame by frame, on generated loops and through new orders and
+  recalls.
 - The clock beats eight times a second, the Network is told where each craft really is and when its
-  way out has ended, carriers in range do meet, only delivered readings color the chart, and a
-  recall of the whole fleet brings every reading home. In sea/logbook.tests, an observer keeps its
-  own books and compares them on every beat.
-- An instrument that's linked to the buoy by loops that touch keeps being heard, in any order of
-  launch and in any crowd. In sea/links.tests, none goes ten minutes without a delivery in generated
-  chains, branching fleets and busy pairs. Nothing bounds the wait in general.
+  way out begins and ends, an order tells it nothing else, carriers in range do meet, only delivered
+  readings color the chart, and a recall of the whole fleet brings every reading home. In
+  sea/logbook.tests, an observer keeps its own books and compares them on every beat.
+- Each craft's state, route and gap. In sea/linkage.tests they're compared with a slow model.
+- A linked instrument keeps being heard, in any order of launch, in any crowd and after new orders,
+  and a cut-off one delivers nothing new. In sea/links.tests, no linked one goes ten minutes without
+  a delivery in generated chains, branching fleets and busy pairs, or at the very edge of range.
+  Nothing bounds the wait in general.
 - Two loops that touch relay a reading, even if their laps take the same time, and a recall ends
   however busy the buoy is. Both are tried on generated fleets.
 - The picture. Plain tests look at what's sketched and shaded, and page tests read the GPU's
@@ -118,6 +122,13 @@ It has only been run on Chromium's software GPU, so its frame rate on a real one
   permit stays where it is.
 - A meeting with the buoy counts once a craft has reached its loop or station, or has been recalled.
   Being launched doesn't, and nor does passing the buoy on the way out.
+- Range goes by places rounded to 12 m, and so do links and gaps. Where a loop only grazes the range
+  of the buoy or a station, its submersible stops there until the next beat, so as not to slip by.
+- A loop or a station's ring is solid if it's linked, dashed if it's weakly linked and dotted if it's
+  cut off, and names are marked ≈ or ×. Every gap is drawn in red, and the picked craft's boldly.
+- Following one of a craft's copies closes its panel, and so ends a wait for its order. Hiding the
+  panels doesn't, since the order may be for the water behind them. A loop that's half drawn when a
+  wait begins or ends is abandoned.
 - Submersibles in range tell each other their *sighting*: the latest time at which, so far as they
   know, any submersible met the buoy, and through how many hands that has come. Each keeps the
   better one, which is the later, or for equal times the one through fewer hands. Any beats none.
@@ -140,7 +151,8 @@ It has only been run on Chromium's software GPU, so its frame rate on a real one
 - There are 16 instruments and 12 submersibles. No two submersibles have the same color, and no two
   names overlap.
 - If the page chose the reading that the inspector follows, it chooses another after a minute in
-  which none of its permits has moved.
+  which none of its permits has moved. That's a minute of the expedition's time. It prefers a reading
+  that was taken or has moved in the last minute.
 - A tap on the rock or the sky drops an instrument in the water above or below. One anywhere on the
   panel of headlines does nothing, by pointer or by Enter, even if a craft is behind it. Drags,
   pinches and the wheel go through to the chart.
@@ -148,9 +160,9 @@ It has only been run on Chromium's software GPU, so its frame rate on a real one
 ## The code
 
 In site/src, rules/ has the proved rules, sea/ the simulation, picture/ the drawing, and page/ the
-controls. Start with rules/network.stet and sea/expedition.stet.
+controls. Start with rules/network.stet and sea/expedition.stet. Links are in sea/linkage.stet.
 
-The page uses Stet's look, icons, toasts, gestures, shortcuts and zoom buttons. It leaves out the
+The page uses Stet's look, icons, toasts, dialog, gestures, shortcuts and zoom buttons. It leaves out the
 `Zoomable` frame, where a drag pans instead of drawing, and the shortcuts' help sheet, since a line
 of hints covers less of the chart. The few rows of permits are a diagram, so they don't use
-extra/data_table.
+extra/data_table. Names and "Would be linked" follow places on the chart, so they aren't tooltips.
