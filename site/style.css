@@ -16,7 +16,7 @@ canvas { position: fixed; inset: 0; width: 100%; height: 100%; touch-action: non
 .masthead p { margin: 0; color: inherit; }
 .controls { display: grid; grid-template-columns: 1fr auto; justify-items: end; gap: 0.2rem 0.5rem; }
 .controls > p { grid-column: 1 / -1; }
-.masthead button { pointer-events: auto; }
+.masthead button, .waiting p { pointer-events: auto; }
 .waiting { flex: 0 0 100%; }
 .waiting p {
   display: inline-flex; align-items: center; gap: 0.7rem; padding: 0.25rem 0.3rem 0.25rem 0.7rem;

@@ -51,6 +51,15 @@ test "the wait goes on while the panels are put away, and a tap on the headlines
   expect tab.has_text(css(".totals"), "1 cut off")
 }
 
+test "a tap that just misses Cancel is no order" {
+  tab = open_waiting("Move")
+  cancel = tab.bounding_box("Cancel")
+  tab.point_at(css("main"), cancel.x - 4.0, cancel.y + 10.0)
+  tab.pointer_down()
+  tab.pointer_up()
+  expect is_waiting(tab)
+}
+
 test "a tap on another craft is the instrument's order, and picks nothing" {
   tab = open_waiting("Move")
   tap(tab, 753.0, 198.0)
