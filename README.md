@@ -124,8 +124,8 @@ It has only been run on Chromium's software GPU, so its frame rate on a real one
   Being launched doesn't, and nor does passing the buoy on the way out.
 - Range goes by places rounded to 12 m, and so do links and gaps. Where a loop only grazes the range
   of the buoy or a station, its submersible stops there until the next beat, so as not to slip by.
-- A loop or a station's ring is solid if it's linked, dashed if it's weakly linked and dotted if it's
-  cut off, and names are marked ≈ or ×. Every gap is drawn in red, and the picked craft's boldly.
+- A loop or a station's ring is solid if it's linked, dashed if it's weakly linked and dotted if
+  it's cut off, and names are marked ≈ or ×. Every gap is drawn in red, the picked craft's boldly.
 - Following one of a craft's copies closes its panel, and so ends a wait for its order. Hiding the
   panels doesn't, since the order may be for the water behind them. A loop that's half drawn when a
   wait begins or ends is abandoned.
@@ -151,8 +151,8 @@ It has only been run on Chromium's software GPU, so its frame rate on a real one
 - There are 16 instruments and 12 submersibles. No two submersibles have the same color, and no two
   names overlap.
 - If the page chose the reading that the inspector follows, it chooses another after a minute in
-  which none of its permits has moved. That's a minute of the expedition's time. It prefers a reading
-  that was taken or has moved in the last minute.
+  which none of its permits has moved. That's a minute of the expedition's time. It prefers a
+  reading that was taken or has moved in the last minute.
 - A tap on the rock or the sky drops an instrument in the water above or below. One anywhere on the
   panel of headlines does nothing, by pointer or by Enter, even if a craft is behind it. Drags,
   pinches and the wheel go through to the chart.
@@ -162,7 +162,7 @@ It has only been run on Chromium's software GPU, so its frame rate on a real one
 In site/src, rules/ has the proved rules, sea/ the simulation, picture/ the drawing, and page/ the
 controls. Start with rules/network.stet and sea/expedition.stet. Links are in sea/linkage.stet.
 
-The page uses Stet's look, icons, toasts, dialog, gestures, shortcuts and zoom buttons. It leaves out the
-`Zoomable` frame, where a drag pans instead of drawing, and the shortcuts' help sheet, since a line
-of hints covers less of the chart. The few rows of permits are a diagram, so they don't use
+The page uses Stet's look, icons, toasts, dialog, gestures, shortcuts and zoom buttons. It leaves
+out the `Zoomable` frame, where a drag pans instead of drawing, and the shortcuts' help sheet, since
+a line of hints covers less of the chart. The few rows of permits are a diagram, so they don't use
 extra/data_table. Names and "Would be linked" follow places on the chart, so they aren't tooltips.
