@@ -8,8 +8,9 @@ and word of its delivery travels back down in gold, from carrier to carrier.
 - **Tap** the water to drop an instrument.
 - **Drag** to draw a loop, and the buoy launches a submersible to patrol it. A loop needn't reach
   the buoy, if a chain of loops that join links it to one that does.
-- **Tap a craft** to see its memory and its link, follow one of its readings, give it a new loop or
-  station, or recall it to the buoy.
+- **Tap a craft** or its name to see its memory and its link, follow one of its readings, give it a
+  new loop or station, or recall it to the buoy.
+- **Undo**, Ctrl+Z or Cmd+Z takes back the latest drop or launch.
 - **Key** explains the permits, the gold and the three states of a link.
 - Chart the question marks. Each of eleven discoveries makes the news.
 - Zoom with the wheel or a pinch, and pan with two fingers, a Shift-drag or the arrow keys.
@@ -22,6 +23,13 @@ It's written in Stet, and needs a browser with WebGPU.
     stet run      # serves the page
     stet prove    # proves the rules
     stet test     # runs the tests
+
+## An open question
+
+Should Undo be allowed to destroy copies? It's meant to lift a craft out where it is, but SPEC.md
+says that a copy is discarded only after word of its delivery has reached its carrier. That rule is
+kept, so **a craft that holds a copy without such word takes it to the buoy first**. An instrument
+usually holds one within two seconds of reaching its station.
 
 ## Limits
 
@@ -54,6 +62,20 @@ neither. They're worked out for the viewer, and no carrier learns anything from 
   or is recalled.
 - A moved instrument reads nothing on the way, and then reads around its new station, gray patches
   first. Its old readings keep their patches.
+
+## Undo
+
+- It takes back the latest drop or launch, and then the one before, even while paused. It never
+  takes back the opening fleet, a recall, a new order, or anything that came before one. What was
+  refused doesn't count. With nothing to take back, the button and the keys do nothing.
+- The craft discards the copies that it has word of. If that leaves it empty, it's lifted out where
+  it is, and is free at once. Otherwise it loses its loop or station at once, and goes home as a
+  recalled craft does. The page says so, and earlier drops and launches can still be taken back.
+- Every other craft stays where it is, with its loop or station, and no patch goes back to gray.
+  What the page says and draws of links is true at once.
+- The craft's panel closes, which ends a wait for its order. Another craft's panel and wait stay.
+- A submersible's name is used again, and an instrument's number isn't.
+- Holding the keys down takes back only one craft, since there's no redo.
 
 ## The rules
 
@@ -153,6 +175,9 @@ It has only been run on Chromium's software GPU, so its frame rate on a real one
 - If the page chose the reading that the inspector follows, it chooses another after a minute in
   which none of its permits has moved. That's a minute of the expedition's time. It prefers a
   reading that was taken or has moved in the last minute.
+- A tap anywhere on a name counts as a tap on that craft, even where it covers another, so it never
+  drops an instrument. A drag from there draws a loop. After "Move", the instrument goes to the
+  place that was tapped, whether that's on a name, a craft or open water.
 - A tap on the rock or the sky drops an instrument in the water above or below. One anywhere on the
   panel of headlines does nothing, by pointer or by Enter, even if a craft is behind it. Drags,
   pinches and the wheel go through to the chart.
