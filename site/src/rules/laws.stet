@@ -281,11 +281,17 @@ pub spec fn newcomers_start_empty(before: Network, after: Network) -> Bool {
   }
 }
 
-// A carrier is only hauled out within range of the buoy, and with nothing in its memory.
-pub spec fn carriers_leave_at_the_buoy(before: Network, after: Network) -> Bool {
+// A carrier only leaves with nothing in its memory, and every reading and every other carrier stays
+// as it was.
+pub spec fn carriers_leave_empty(before: Network, after: Network) -> Bool {
   every who, carrier in before.carriers {
-    after.carriers.has(who)
-      or (carrier.copies.size == 0 and are_near(carrier, before.carriers[buoy]))
+    if not after.carriers.has(who) {
+      carrier.copies.size == 0
+        and after.readings == before.readings
+        and every other, earlier in before.carriers {
+          other == who or after.carriers.get(other) == earlier
+        }
+    }
   }
 }
 

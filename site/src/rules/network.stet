@@ -63,7 +63,7 @@ pub type Network {
   claim every method { laws.sightings_travel_by_meeting(old self, self) }
   claim every method { laws.carriers_never_jump(old self, self) }
   claim every method { laws.newcomers_start_empty(old self, self) }
-  claim every method { laws.carriers_leave_at_the_buoy(old self, self) }
+  claim every method { laws.carriers_leave_empty(old self, self) }
   claim every method { laws.kinds_are_fixed(old self, self) }
 
 pub fn Network.new(buoy_at: Spot) -> Network {
@@ -107,11 +107,24 @@ pub fn Network.end_outbound_leg(edit self, id: CarrierId) {
   @carriers[id].is_outbound = false
 }
 
-// A carrier can only be hauled out at the buoy, and only once its memory is empty.
-pub fn Network.leave(edit self, id: CarrierId) -> Bool {
-  if not @are_in_range(id, buoy) or @carriers[id].copies.size > 0 { return false }
+// Takes a carrier out of the water where it is, unless its copies would go with it.
+pub fn Network.lift_out(edit self, id: CarrierId) -> Bool {
+  require id != buoy and @carriers.has(id)
+  claim result == ((old @carriers[id]).copies.size == 0)
+  claim @carriers.has(id) != result
+  claim if not result { identical(self, old self) }
+
+  if @carriers[id].copies.size > 0 { return false }
   _ = @carriers.swap_remove(id)
   true
+}
+
+// A recalled carrier can only be hauled out at the buoy, and only once its memory is empty.
+pub fn Network.leave(edit self, id: CarrierId) -> Bool {
+  claim result == old (@are_in_range(id, buoy) and @carriers[id].copies.size == 0)
+  claim @carriers.has(id) != result
+
+  @are_in_range(id, buoy) and @lift_out(id)
 }
 
 // Copies and word go wherever their carrier does, so a jump is a bug, and it panics here.

@@ -167,3 +167,12 @@ test "a carrier can't leave with a copy, or away from the buoy" {
   expect network.leave(sub)
   expect not network.leave(buoy)
 }
+
+test "a carrier can be lifted out in the deep, but not with a copy" {
+  var (network, instrument, reading) = one_reading()
+  subs = List.filled_by(2, _ => network.join(:submersible, deep))
+  _ = network.hand_over(instrument, subs[0], reading)
+  expect not network.lift_out(instrument) and not network.lift_out(subs[0])
+  expect network.lift_out(subs[1])
+  expect network.carriers.keys() == [buoy, instrument, subs[0]]
+}
