@@ -14,7 +14,7 @@ canvas { position: fixed; inset: 0; width: 100%; height: 100%; touch-action: non
 }
 .masthead h1 { font-size: 1.8rem; font-style: italic; line-height: 1.1; }
 .masthead p { margin: 0; color: inherit; }
-.controls { display: grid; grid-template-columns: 1fr auto; justify-items: end; gap: 0.2rem 0.5rem; }
+.controls { display: grid; grid-template-columns: 1fr auto auto; justify-items: end; gap: 0.2rem 0.5rem; }
 .controls > p { grid-column: 1 / -1; }
 .masthead button, .waiting p { pointer-events: auto; }
 .waiting { flex: 0 0 100%; }

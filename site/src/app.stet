@@ -4,6 +4,7 @@ import gpu
 import graphics
 import extra/gestures
 import extra/zoomable/buttons
+import widgets/shortcuts
 import widgets/toasts
 import ./page/crosshair { Crosshair }
 import ./page/forecast { Forecast }
@@ -47,8 +48,15 @@ task play {
   }
 }
 
+// There's no redo, so keys that are held down take back only one craft.
+fn undo_by_keys(event: KeyEvent) {
+  if shortcuts.keys_of(event) != "mod+z" { return }
+  event.prevent_default()
+  if not event.repeat { world.undo() }
+}
+
 view Page() {
-  <main class="dark" on.keydown.escape={world.stop_waiting()}>
+  <main class="dark" on.keydown={undo_by_keys(event)} on.keydown.escape={world.stop_waiting()}>
     <Trench/>
     <Lettering/>
     <Masthead/>

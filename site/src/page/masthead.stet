@@ -32,6 +32,14 @@ pub view Masthead() {
           </button>
         }
       </div>
+      <button
+        class="undo"
+        title="Take back the latest drop or launch (Ctrl+Z or Cmd+Z)"
+        disabled={not world.sea.can_undo()}
+        on.click={world.undo()}
+      >
+        "Undo"
+      </button>
       <Legend/>
       <Hint/>
     </div>

@@ -19,7 +19,7 @@ fn begin(tab: BrowserTab, stroke: [Vec2]) {
   for place in stroke[1..] { point_at(tab, place) }
 }
 
-fn touch(tab: BrowserTab, stroke: [Vec2]) {
+pub fn touch(tab: BrowserTab, stroke: [Vec2]) {
   begin(tab, stroke)
   tab.pointer_up()
 }
@@ -28,9 +28,9 @@ fn oval(y: F32, height: F32) -> List<Vec2> {
   List.filled_by(48, k => vec2(830, y) + direction(F32(k) / 48 * tau) * vec2(80, height))
 }
 
-fn ring(y: F32) -> List<Vec2> { oval(y, 80) }
+pub fn ring(y: F32) -> List<Vec2> { oval(y, 80) }
 
-fn fleet(tab: BrowserTab) -> List<Text> { tab.texts(css(".name")) }
+pub fn fleet(tab: BrowserTab) -> List<Text> { tab.texts(css(".name")) }
 
 // A craft's name is drawn 30 below it, unless another is in the way.
 fn seen_at(tab: BrowserTab, name: Str) -> Vec2 {
@@ -38,7 +38,7 @@ fn seen_at(tab: BrowserTab, name: Str) -> Vec2 {
   sight.to_trench(box.x + box.width / 2.0, box.y + box.height / 2.0) - vec2(0, 30)
 }
 
-fn pick(tab: BrowserTab, name: Str) {
+pub fn pick(tab: BrowserTab, name: Str) {
   touch(tab, [seen_at(tab, name)])
   expect tab.has_text(css(".inspector h2"), "{name} holds")
 }
@@ -48,17 +48,16 @@ fn link_of(tab: BrowserTab, name: Str) -> Text {
   tab.texts(css(".route")).join("")
 }
 
-fn totals(tab: BrowserTab) -> Text { tab.texts(css(".totals"))[0] }
+pub fn totals(tab: BrowserTab) -> Text { tab.texts(css(".totals"))[0] }
 
 // The world is left paused.
-fn play(tab: BrowserTab, time: Duration) {
+pub fn play(tab: BrowserTab, time: Duration) {
   tab.click("8×")
   wait(time / 8)
   tab.click("Pause")
 }
 
-// The opening fleet is recalled, so the next instrument is the fifth.
-fn open_empty() -> BrowserTab {
+pub fn open_paused() -> BrowserTab {
   tab = open_blank_tab()
   tab.add_gpu()
   tab.set_gpu_drawing(false)
@@ -67,6 +66,12 @@ fn open_empty() -> BrowserTab {
   tab.visit("/")
   tab.click("Pause")
   wait(500ms)
+  tab
+}
+
+// The opening fleet is recalled, so the next instrument is the fifth.
+pub fn open_empty() -> BrowserTab {
+  tab = open_paused()
   for station in [vec2(640, 160), vec2(385, 385), vec2(610, 610), vec2(960, 150)] {
     touch(tab, [station])
     tab.click("Recall")

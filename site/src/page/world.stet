@@ -31,8 +31,8 @@ pub var awaited: Awaited? = none
 pub live takes_loops = @awaited?.kind != :instrument
 pub live takes_taps = @awaited?.kind != :submersible
 
-// The fleet as it was after the latest order. Links go by this, so that they aren't worked out on
-// every frame.
+// The fleet as it was after the latest order or undo. Links go by this, so that they aren't worked
+// out on every frame.
 pub var plan = @sea.fleet
 pub live links = linkage.links_of(@plan)
 
@@ -71,6 +71,18 @@ pub fn stop_waiting() { @awaited = none }
 pub fn recall(id: CarrierId) {
   @sea.recall(id)
   plan_changed()
+}
+
+// A wait for another craft's order goes on.
+pub fn undo() {
+  craft = @sea.undo() else return
+  @plan = @sea.fleet
+  if @selected == craft.id { close_panel() }
+  if @sea.craft(craft.id) is none {
+    toasts.show("Took back {craft.name}.")
+  } else {
+    toasts.show("Took back {craft.name}. It's taking its copies to the buoy first.")
+  }
 }
 
 pub fn craft_near(at: Vec2) -> CarrierId? {

@@ -22,6 +22,7 @@ pub const names: List<Text> = [
 
 pub const most_submersibles = names.size
 
+// `undoable` lists the drops and launches that can still be taken back, with the latest last.
 pub type Expedition {
   pub readonly network: Network,
   pub readonly fleet: List<Craft> = [],
@@ -29,6 +30,7 @@ pub type Expedition {
   pub readonly time: F64 = 0.0,
   seconds_since_beat: F32 = 0,
   instruments_dropped: Int = 0,
+  undoable: List<CarrierId> = [],
 }
 
 pub fn Expedition.new() -> Expedition { Expedition { network: Network(spot(trench.hydrophone)) } }
@@ -54,6 +56,7 @@ pub fn Expedition.drop_instrument(edit self, near: Vec2) -> CarrierId? {
   name = "Instrument {@instruments_dropped}"
   job = Job.survey(@chart.plan_survey(station))
   @fleet.push(Craft { id, name, job, at, course: path.between(at, station) })
+  @undoable.push(id)
   @find_grazes()
   id
 }
@@ -64,6 +67,7 @@ pub fn Expedition.launch(edit self, patrol: Path) -> CarrierId? {
   at = trench.hydrophone
   id = @network.join(:submersible, spot(at))
   @fleet.push(Craft { id, name, job: :patrol(patrol), at, course: path.between(at, patrol.at(0)) })
+  @undoable.push(id)
   @find_grazes()
   id
 }
@@ -82,19 +86,46 @@ fn Expedition.send_out(edit self, id: CarrierId, kind: Kind, job: Job, destinati
     if craft.id == id and craft.kind() == kind and craft.stage != :homeward {
       craft.set_out(job, destination)
       @network.begin_outbound_leg(id)
+      @undoable.clear()
     }
   }
 
   @find_grazes()
 }
 
-// A craft can't just vanish with its copies, so it takes them to the buoy first.
 pub fn Expedition.recall(edit self, id: CarrierId) {
+  @send_home(id)
+  @make_final()
+}
+
+// A craft can't just vanish with its copies, so it takes them to the buoy first.
+fn Expedition.send_home(edit self, id: CarrierId) {
   for edit craft in @fleet {
     if craft.id == id { craft.recall() }
   }
 
   @find_grazes()
+}
+
+// Nothing that's been done so far can be taken back.
+pub fn Expedition.make_final(edit self) { @undoable.clear() }
+
+pub fn Expedition.can_undo(self) -> Bool { not @undoable.is_empty() }
+
+// Takes back the latest drop or launch, and returns that craft as it was. It's lifted out where it
+// is, unless it holds a copy that it has no word of. Then it's sent home.
+pub fn Expedition.undo(edit self) -> Craft? {
+  id = try @undoable.pop()
+  taken = copy (@craft(id) else panic("only a recall or an undo takes a craft away"))
+  meetings.discard_all(edit @network, id)
+  if @network.lift_out(id) {
+    @fleet.retain(craft => craft.id != id)
+    @find_grazes()
+  } else {
+    @send_home(id)
+  }
+
+  taken
 }
 
 fn Expedition.find_grazes(edit self) {

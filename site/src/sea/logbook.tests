@@ -4,6 +4,7 @@
 import shading { Vec2, vec2 }
 import ../rules/carrier { CarrierId, ReadingId, Spot }
 import ../rules/network { buoy }
+import ./craft { Craft }
 import ./expedition { Expedition }
 import ./meetings { Event }
 import ./opening
@@ -32,6 +33,7 @@ type Logbook {
   patches: Map<ReadingId, Int> = Map(),
   sources: Map<ReadingId, CarrierId> = Map(),
   charted: Set<Int> = Set(),
+  undoable: List<CarrierId> = [],
 }
 
 fn Logbook.new() -> Logbook {
@@ -44,11 +46,13 @@ fn Logbook.drop(edit self, station: Vec2) {
   id = @sea.drop_instrument(station) else return
   @carriers[id] = Entry { at: @sea.place_of(id), memory: 10 }
   expect @carriers[id].at.y == 22
+  @undoable.push(id)
 }
 
 fn Logbook.launch(edit self, center: Vec2) {
   id = @sea.launch(opening.oval(center, vec2(200, 90), 0)) else return
   @carriers[id] = Entry { at: @carriers[buoy].at, memory: 24 }
+  @undoable.push(id)
 }
 
 // An order changes nothing in the books but the craft's meeting with the buoy.
@@ -56,11 +60,47 @@ fn Logbook.send(edit self, id: CarrierId, to: Vec2) {
   takes_orders = (@sea.craft(id)?.stage else :homeward) != :homeward
   @sea.give_loop(id, opening.oval(to, vec2(200, 90), 0))
   @sea.move_instrument(id, to)
-  if takes_orders { @carriers[id].met_buoy_at = 0 }
+  if takes_orders {
+    @carriers[id].met_buoy_at = 0
+    @undoable.clear()
+  }
+
   for other, entry in @carriers {
     expect @sea.place_of(other) == entry.at
     expect @sea.network.carriers[other].met_buoy_at == entry.met_buoy_at
   }
+}
+
+fn Logbook.recall(edit self, id: CarrierId) {
+  @sea.recall(id)
+  @undoable.clear()
+}
+
+// The latest craft is gone at once, unless a copy would go with it before word had come.
+fn Logbook.undo(edit self) {
+  before = copy @sea
+  expect @sea.can_undo() == not @undoable.is_empty()
+  expect @sea.undo()?.id == @undoable.last()
+  id = @undoable.pop() else {
+    expect @sea == before
+    return
+  }
+
+  word = copy @carriers[id].word
+  @carriers[id].permits.retain((reading, _) => not word.has(reading))
+  if @carriers[id].permits.is_empty() {
+    _ = @carriers.swap_remove(id)
+    expect @sea.craft(id) is none
+  } else {
+    expect @sea.craft(id)?.stage == :homeward and @sea.place_of(id) == @carriers[id].at
+  }
+
+  // A submersible no longer stops for a station that's gone.
+  for craft in before.fleet.filter(other => other.id != id) {
+    expect @sea.craft(craft.id).map(kept => Craft { ..kept, grazes: craft.grazes }) == craft
+  }
+
+  @expect_same_books()
 }
 
 fn rounded(at: Vec2) -> Vec2 { vec2(at.x.round(), at.y.round()) }
@@ -247,7 +287,7 @@ fn Logbook.expect_all_delivered_on_recall(edit self) {
   expect Set.of(@patches.keys()) == @carriers[buoy].word
 }
 
-type Order = drop(u8, u8) | launch(u8, u8) | send(u8, u8, u8) | recall(u8) | wait
+type Order = drop(u8, u8) | launch(u8, u8) | send(u8, u8, u8) | recall(u8) | undo | wait
 
 test "whatever the orders, an observer's books agree, and every reading comes home" (
   orders: [Order; 12],
@@ -261,11 +301,34 @@ test "whatever the orders, an observer's books agree, and every reading comes ho
       :drop(x, y) => book.drop(vec2(F32(x) * 7, F32(y) * 4))
       :launch(x, y) => book.launch(vec2(F32(x) * 6, F32(y) * 4))
       :send(id, x, y) => book.send(id % 5, vec2(F32(x) * 6, F32(y) * 4))
-      :recall(id) => book.sea.recall(id % 8)
+      :recall(id) => book.recall(id % 8)
+      :undo => book.undo()
       :wait => book.watch(15)
     }
 
     book.watch(3)
+  }
+
+  book.expect_all_delivered_on_recall()
+}
+
+// The craft are close together, so that those taken back have been trading.
+test "whenever craft are taken back, an observer's books agree, and every reading comes home" (
+  slips: [(u8, u8, Bool); 5],
+  pauses: [u8; 8],
+) {
+  set_time_limit(120s)
+  var book = Logbook()
+  book.drop(vec2(700, 250))
+  book.launch(vec2(800, 150))
+  for (x, y, is_drop) in slips {
+    at = vec2(650 + F32(x), F32(y) * 1.5)
+    if is_drop { book.drop(at) } else { book.launch(at) }
+  }
+
+  for pause in pauses {
+    book.watch(pause % 8)
+    book.undo()
   }
 
   book.expect_all_delivered_on_recall()

@@ -50,6 +50,11 @@ fn trade(edit network: Network, giver: CarrierId, taker: CarrierId) -> Event? {
   none
 }
 
+// Discards every copy that the holder has word of, without waiting for a beat.
+pub fn discard_all(edit network: Network, holder: CarrierId) {
+  while discard_one(edit network, holder) is not none {}
+}
+
 fn discard_one(edit network: Network, holder: CarrierId) -> Event? {
   for id in network.carriers[holder].copies.keys() {
     if network.discard(holder, id) {

@@ -14,6 +14,7 @@ pub fn fleet() -> Expedition {
   _ = sea.launch(oval(vec2(780, 165), vec2(170, 95), -0.3))
   _ = sea.launch(oval(vec2(560, 285), vec2(-200, 58), -0.25))
   _ = sea.launch(oval(vec2(700, 430), vec2(70, 200), 0.3))
+  sea.make_final()
   sea
 }
 
