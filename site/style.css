@@ -100,11 +100,19 @@ canvas { position: fixed; inset: 0; width: 100%; height: 100%; touch-action: non
   .news li:first-child { font-size: 0.95rem; }
   .news li + li { display: none; }
   .masthead h1 { font-size: 1.4rem; }
-  .controls { display: flex; align-items: center; gap: 0.7rem; font-size: 0.75rem; }
+  .controls { display: flex; flex: 1; flex-wrap: wrap; align-items: center; gap: 0.2rem 0.7rem; font-size: 0.75rem; }
   .controls .segmented { flex: none; }
+  /* The hint goes below the buttons if there's only a sliver beside them. */
+  .controls > p { flex: 1 1 8.5rem; }
   .masthead hgroup { flex: 0 0 100%; }
   .legend-button { position: absolute; top: 0.4rem; right: 1.2rem; height: 1.9rem; min-height: 0; padding-block: 0; }
   .totals, .waiting, .legend { font-size: 0.75rem; }
+}
+
+/* The hint then fits on one line, above the buoy. */
+@media (max-width: 380px) {
+  .masthead { padding-inline: 0.6rem; }
+  .legend-button { right: 0.6rem; }
 }
 
 /* In a small window the wait is shown over the title, where it hides no water. */

@@ -33,7 +33,6 @@ pub view Masthead() {
         }
       </div>
       <button
-        class="undo"
         title="Take back the latest drop or launch (Ctrl+Z or Cmd+Z)"
         disabled={not world.sea.can_undo()}
         on.click={world.undo()}

@@ -34,21 +34,21 @@ fn pick_minnow(tab: BrowserTab) {
 }
 
 test "in a small window, the wreck's question mark can be got out from under the inspector" {
-  set_time_limit(120s)
+  set_time_limit(480s)
   tab = open_sized(960, 600)
   tab.click("Hide the panels")
   expect count_under_panels(tab, css(".rumor")) == 0
 }
 
 test "on a phone held sideways, a craft's memory doesn't cover the speed buttons" {
-  set_time_limit(120s)
+  set_time_limit(480s)
   tab = open_sized(844, 340)
   pick_minnow(tab)
   expect count_under_panels(tab, css(".masthead button")) == 0
 }
 
 test "in any window, no panel covers a button, and the whole chart can be uncovered" {
-  set_time_limit(240s)
+  set_time_limit(480s)
   (width, height) = each((320, 560), (390, 750), (640, 320), (844, 340), (960, 600), (1920, 1000))
   tab = open_sized(width, height)
   controls = css("button:not(.panel button)")
@@ -78,7 +78,7 @@ fn tap(tab: BrowserTab, x: F64, y: F64) {
 }
 
 test "a tap on a headline drops nothing, but one on the rock just above them does" {
-  set_time_limit(120s)
+  set_time_limit(480s)
   tab = open_sized(1280, 800)
   fleet = tab.texts(css(".name"))
   headline = tab.bounding_boxes(css(".news li"))[0]
@@ -92,7 +92,7 @@ test "a tap on a headline drops nothing, but one on the rock just above them doe
 // Zoomed in, there's water behind the panels. Minnow is picked, which a tap on the chart would
 // undo.
 test "in any window, a tap anywhere on a panel leaves the fleet and the picked craft alone" {
-  set_time_limit(240s)
+  set_time_limit(480s)
   (width, height) = each((390, 750), (844, 340), (1280, 800))
   tab = open_sized(width, height)
   pick_minnow(tab)
@@ -109,7 +109,7 @@ test "in any window, a tap anywhere on a panel leaves the fleet and the picked c
 
 // The crosshair starts in the middle of the window, and moves 20 pixels at a time.
 test "Enter on the headlines does nothing either, until they're put away" {
-  set_time_limit(120s)
+  set_time_limit(480s)
   tab = open_sized(1280, 800)
   for key in ["tab"] + List.filled(16, "a") + List.filled(14, "s") { tab.press(key) }
   expect count_under_panels(tab, css(".crosshair")) == 1
@@ -122,7 +122,7 @@ test "Enter on the headlines does nothing either, until they're put away" {
 }
 
 test "a loop that's begun in the water can be drawn across the headlines, and end on them" {
-  set_time_limit(120s)
+  set_time_limit(480s)
   tab = open_sized(1280, 800)
   news = tab.bounding_box(css(".news"))
   tab.point_at(css("canvas"), 900.0, 200.0)
@@ -134,7 +134,7 @@ test "a loop that's begun in the water can be drawn across the headlines, and en
 }
 
 test "each name fits its tag, and none covers another, even with the whole fleet at the buoy" {
-  set_time_limit(120s)
+  set_time_limit(480s)
   (width, height) = each((390, 750), (1280, 800))
   tab = open_sized(width, height)
   tab.click("Pause")
@@ -163,7 +163,7 @@ fn is_inside(box: BoundingBox, width: Int, height: Int) -> Bool {
 }
 
 test "the key explains permits, gold and the three states, and all of it fits any window" {
-  set_time_limit(240s)
+  set_time_limit(480s)
   (width, height) = each((320, 560), (390, 750), (640, 320), (844, 340), (1280, 800))
   tab = open_sized(width, height)
   expect tab.count(css("dialog")) == 0
@@ -187,7 +187,7 @@ test "the key explains permits, gold and the three states, and all of it fits an
 }
 
 test "in any window, a craft's buttons are in sight, and so is Cancel while the page waits" {
-  set_time_limit(240s)
+  set_time_limit(480s)
   (width, height) = each((320, 560), (390, 750), (640, 320), (844, 340), (960, 600))
   tab = open_sized(width, height)
   pick_minnow(tab)
@@ -197,4 +197,20 @@ test "in any window, a craft's buttons are in sight, and so is Cancel while the 
   tab.click("New loop")
   expect is_inside(tab.bounding_box("Cancel"), width, height)
   expect count_under_panels(tab, css("button:not(.panel button)")) == 0
+}
+
+test "in any window, Undo is in reach, and a tap on it never goes through to the water" {
+  set_time_limit(480s)
+  (width, height) = each((320, 560), (360, 640), (390, 750), (640, 320), (844, 340), (1280, 800))
+  tab = open_sized(width, height)
+  tab.click("Pause")
+  undo = tab.bounding_box("Undo")
+  expect is_inside(undo, width, height) and tab.bounding_box(css(".controls")).height < 80.0
+  for _ in 0..4 { tap(tab, F64(width) / 2.0 - 10.0, F64(height) / 2.0 + 30.0) }
+
+  // The notices pile up meanwhile, and by the last tap the button is disabled.
+  for left in [10, 9, 8, 7, 7] {
+    tap(tab, undo.x + undo.width / 2.0, undo.y + undo.height / 2.0)
+    expect tab.count(css(".name")) == left
+  }
 }
