@@ -4,6 +4,7 @@ import shading { Vec2, vec2 }
 import widgets/shortcuts { Command }
 import ../picture/sketch { Sketch }
 import ./helm
+import ./names
 import ./news
 import ./world
 
@@ -60,7 +61,7 @@ fn tap() {
     world.finish_loop(@stroke)
     @corners.clear()
   } else if not news.headlines_cover(F64(@pixel.x), F64(@pixel.y)) {
-    world.tap(@place, world.craft_near(@place))
+    world.tap(@place, names.craft_at(@place))
   }
 }
 

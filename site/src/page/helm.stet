@@ -7,6 +7,7 @@ import ../rules/carrier { CarrierId }
 import ../sea/chart
 import ../sea/trench
 import ./lens { Lens }
+import ./names
 import ./news
 import ./world
 
@@ -39,7 +40,7 @@ pub fn press(event: PointerEvent) {
   @pointers.press(event)
   is_drawing = @pointers.count() == 1 and event.button == 0 and not event.shift
   at = @sight.to_trench(event.x, event.y)
-  @pressed_craft = world.craft_near(at)
+  @pressed_craft = names.craft_at(at)
   @pressed_headlines = news.headlines_cover(event.client_x, event.client_y)
   @hovered = if @pressed_headlines { none } else { at }
   @stroke.clear()
@@ -91,7 +92,7 @@ pub fn guides_for(drawn: [Vec2], aim: Vec2?) -> Sketch {
   if drawn.size > 1 {
     for id, _ in world.sea.network.carriers { world.show_range(edit guides, id) }
   } else if aim is some(at) and trench.is_water(at) and world.takes_taps {
-    if world.awaited is none and world.craft_near(at) is some(id) {
+    if world.awaited is none and names.craft_at(at) is some(id) {
       world.show_range(edit guides, id)
     } else {
       guides.ring(trench.in_open_water(at), chart.reach, gray(0.07))

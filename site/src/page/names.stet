@@ -1,20 +1,31 @@
 // Each craft's name is on a tag below it, in its color, and marked if it isn't firmly linked.
 import icons { Icon }
-import shading { vec2 }
+import shading { Vec2, vec2 }
 import ../picture/vessels
+import ../rules/carrier { CarrierId }
 import ../sea/craft { Craft }
 import ../sea/linkage { State }
 import ./helm
 import ./tags { Tag }
 import ./world
 
-pub view Names() {
-  // Instruments go first, so that their tags stay still as submersibles pass.
-  live placed = tags.spread(
-    world.sea.fleet.sorted_by(craft => craft.kind() != :instrument).map(wanted_tag),
-    helm.sight.window,
-  )
+// Instruments go first, so that their tags stay still as submersibles pass.
+live placed = tags.spread(
+  world.sea.fleet.sorted_by(craft => craft.kind() != :instrument).map(wanted_tag),
+  helm.sight.window,
+)
 
+// The craft that a tap there is on. Names lie over the chart, so they come first.
+pub fn craft_at(at: Vec2) -> CarrierId? {
+  pixel = helm.sight.to_window(at)
+  for craft, tag in @placed {
+    if tag.covers(pixel) { return craft }
+  }
+
+  world.craft_near(at)
+}
+
+pub view Names() {
   <div>
     for craft in world.sea.fleet {
       tag = @placed.get(craft.id) else continue

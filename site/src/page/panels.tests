@@ -3,7 +3,7 @@ import test_tabs { BoundingBox, BrowserTab, css, open_blank_tab, wait }
 with test_tabs
 
 // The chart is only fitted to the window if there's a GPU.
-fn open_sized(width: Int, height: Int) -> BrowserTab {
+pub fn open_sized(width: Int, height: Int) -> BrowserTab {
   tab = open_blank_tab()
   tab.add_gpu()
   tab.set_gpu_drawing(false)
@@ -71,7 +71,7 @@ test "in any window, no panel covers a button, and the whole chart can be uncove
   expect tab.is_visible("Taking its copies home to the buoy.")
 }
 
-fn tap(tab: BrowserTab, x: F64, y: F64) {
+pub fn tap(tab: BrowserTab, x: F64, y: F64) {
   tab.point_at(css("main"), x, y)
   tab.pointer_down()
   tab.pointer_up()

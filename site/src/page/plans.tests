@@ -179,7 +179,9 @@ test "with the whole fleet in the water, an instrument can be moved and a loop r
   set_time_limit(240s)
   tab = open_empty()
   touch(tab, [vec2(830, 700)])
-  for k in 0..15 { touch(tab, [vec2(F32(200 + k * 10), 60)]) }
+
+  // These tap the sky, since the names of those just dropped hang below the surface.
+  for k in 0..15 { touch(tab, [vec2(F32(200 + k * 10), -20)]) }
 
   play(tab, 30s)
   pick(tab, "5")

@@ -7,6 +7,10 @@ const margin: F32 = 1
 
 pub data Tag { craft: CarrierId, middle: Vec2, width: F32 }
 
+pub fn Tag.covers(self, pixel: Vec2) -> Bool {
+  abs(pixel.x - @middle.x) <= @width / 2 and abs(pixel.y - @middle.y) <= height / 2
+}
+
 // Earlier tags get the places that they want. A later one takes the nearest that's free, but never
 // one higher up, where it would cover its own craft.
 pub fn spread(wanted: [Tag], window: Vec2) -> Map<CarrierId, Tag> {
