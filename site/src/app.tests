@@ -236,6 +236,22 @@ test "a paused chart draws the gap to a station that's cut off at once" {
   expect red > blue + 40
 }
 
+test "after an undo, a paused chart at once loses the loop and draws the gap that it left" {
+  set_time_limit(480s)
+  tab = open_trench()
+  tab.click("Pause")
+  (on_the_loop, in_the_gap) = (vec2(1200, 90), vec2(1230, 138.6))
+  touch(tab, [vec2(1300, 140)])
+  touch(tab, [vec2(900, 90), vec2(1330, 90)])
+  wait(50ms)
+  expect not is_gray(tab, on_the_loop) and is_gray(tab, in_the_gap)
+
+  tab.click("Undo")
+  wait(50ms)
+  (red, _, blue) = color_at(tab, in_the_gap)
+  expect is_gray(tab, on_the_loop) and red > blue + 40
+}
+
 test "word of a delivery flashes gold where it's heard" {
   set_time_limit(480s)
   var sea = twin(), delay = 0ms

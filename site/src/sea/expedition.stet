@@ -112,9 +112,22 @@ pub fn Expedition.make_final(edit self) { @undoable.clear() }
 
 pub fn Expedition.can_undo(self) -> Bool { not @undoable.is_empty() }
 
+// It's the same craft in the same place, with the same loop or station.
+spec fn has_the_same_plan(a: Craft, b: Craft) -> Bool {
+  identical((a.id, a.at, a.stage, a.job, a.course), (b.id, b.at, b.stage, b.job, b.course))
+}
+
 // Takes back the latest drop or launch, and returns that craft as it was. It's lifted out where it
 // is, unless it holds a copy that it has no word of. Then it's sent home.
 pub fn Expedition.undo(edit self) -> Craft? {
+  spec latest = (old @undoable).last()
+  claim result?.id == latest
+  claim identical(@chart, old @chart)
+  claim every craft in @fleet { latest != craft.id or craft.stage == :homeward }
+  claim every craft in old @fleet {
+    latest == craft.id or any kept in @fleet { has_the_same_plan(craft, kept) }
+  }
+
   id = try @undoable.pop()
   taken = copy (@craft(id) else panic("only a recall or an undo takes a craft away"))
   meetings.discard_all(edit @network, id)
