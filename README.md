@@ -75,7 +75,8 @@ neither. They're worked out for the viewer, and no carrier learns anything from 
   What the page says and draws of links is true at once.
 - The craft's panel closes, which ends a wait for its order. Another craft's panel and wait stay.
 - A submersible's name is used again, and an instrument's number isn't.
-- Holding the keys down takes back only one craft, since there's no redo.
+- Holding the keys down takes back only one craft, since there's no redo. They do nothing while the
+  key to the chart is open.
 
 ## The rules
 
@@ -100,19 +101,22 @@ These are **proved** of the `Network` in site/src/rules, which no other module c
   copy is only discarded after word has come.
 - Word starts only when a copy is within range of the buoy, and passes only between carriers that
   are in range of each other. The buoy's count goes up by one for each delivery, and never otherwise.
-- A new carrier holds no copies, and has no word and no sighting. One only leaves within range of
-  the buoy, empty.
+- A new carrier holds no copies, and has no word and no sighting. One only leaves empty, and that
+  changes no reading and no other carrier. `Network.leave`, which ends a recall, also needs it to be
+  within range of the buoy.
 - A carrier moves at most once on each beat of the Network's clock, by at most 384 m, and the buoy
   never moves. That's **checked on every call** of `Network.move`, which panics at a jump, and it's
   proved that no method gets round the check.
 
 It's also proved that no method of the `Chart` turns a patch back to gray, and that coloring one
-patch colors no other.
+patch colors no other. And it's proved that `Expedition.undo` leaves the chart as it was, that the
+craft it takes back is gone or homeward, and that every other keeps its place and its loop or
+station. Which craft that is, and which of the two happens to it, are only tested.
 
 **Where the proofs stop.** The totals and the memories hold of any Network. The rules about change
 hold for each of its methods, including any that's added later, but not for a plain function in
 network.stet, or for code that replaces a whole Network or Chart. There's none today. Nothing is
-proved about who calls the methods, where a new carrier is put, or any number with a fraction.
+proved about who calls the methods, where a new carrier is put, or any arithmetic with fractions.
 
 These are **only tested**:
 
@@ -123,6 +127,8 @@ These are **only tested**:
   way out begins and ends, an order tells it nothing else, carriers in range do meet, only delivered
   readings color the chart, and a recall of the whole fleet brings every reading home. In
   sea/logbook.tests, an observer keeps its own books and compares them on every beat.
+- Undo takes back the right craft, lifts it out unless it holds a copy without word, and loses no
+  reading. The same observer checks that, with craft taken back at generated moments.
 - Each craft's state, route and gap. In sea/linkage.tests they're compared with a slow model.
 - A linked instrument keeps being heard, in any order of launch, in any crowd and after new orders,
   and a cut-off one delivers nothing new. In sea/links.tests, no linked one goes ten minutes without
@@ -134,7 +140,7 @@ These are **only tested**:
   pixels. Both look for each of the eleven discoveries by its colors and place, but not its shape.
 - The panels, and the controls: taps, drags, the wheel, a pinch, the keys and the buttons. A test
   can only turn the wheel at the middle of the window. The keys are compared with a pointer, and the
-  panels are measured in six sizes of window.
+  panels are measured in six sizes of window. Taps on names are aimed where the browser drew them.
 
 It has only been run on Chromium's software GPU, so its frame rate on a real one isn't known.
 
@@ -179,8 +185,8 @@ It has only been run on Chromium's software GPU, so its frame rate on a real one
   drops an instrument. A drag from there draws a loop. After "Move", the instrument goes to the
   place that was tapped, whether that's on a name, a craft or open water.
 - A tap on the rock or the sky drops an instrument in the water above or below. One anywhere on the
-  panel of headlines does nothing, by pointer or by Enter, even if a craft is behind it. Drags,
-  pinches and the wheel go through to the chart.
+  panel of headlines does nothing, by pointer or by Enter, even if a craft or a name is behind it.
+  Drags, pinches and the wheel go through to the chart.
 
 ## The code
 
