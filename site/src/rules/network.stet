@@ -121,7 +121,10 @@ pub fn Network.lift_out(edit self, id: CarrierId) -> Bool {
 
 // A recalled carrier can only be hauled out at the buoy, and only once its memory is empty.
 pub fn Network.leave(edit self, id: CarrierId) -> Bool {
-  claim result == old (@are_in_range(id, buoy) and @carriers[id].copies.size == 0)
+  require @carriers.has(id)
+  spec leaver = old @carriers[id]
+  spec is_at_the_buoy = id != buoy and laws.are_near(leaver, old @carriers[buoy])
+  claim result == (is_at_the_buoy and leaver.copies.size == 0)
   claim @carriers.has(id) != result
 
   @are_in_range(id, buoy) and @lift_out(id)
