@@ -80,43 +80,65 @@ neither. They're worked out for the viewer, and no carrier learns anything from 
 
 ## The rules
 
-These are **proved** of the `Network` in site/src/rules, which no other module can write to:
+A *carrier* is the buoy, an instrument or a submersible. The `Network` in site/src/rules keeps the
+books on them, and no other module can write to it. These rules are **proved** of it.
 
-- A reading's permits, held or retired, always total eight. All eight start at its source, none is
-  retired before it's delivered, and a retired one never comes back.
-- No carrier holds more copies than its memory has room for.
-- A submersible has a place for a copy from a source that's new to it whenever it has room. It has
-  one for a further copy just when that leaves a place free for each instrument whose readings it
-  holds none of. It takes no copy that it has no place for, and pushes nothing out.
-- Permits change hands only between two carriers in range. A submersible that has a place and no
-  copy gets half of them, or a last one just when it has met the buoy more recently. If neither has
-  ever met it, it gets a last one just when it has the better sighting, as described below.
-- Carriers that stay as they are can't pass a last permit back and forth, or round in a circle.
-- A meeting with the buoy only counts within range, and not while the carrier is marked as on its
-  way out, as a new one is. One that's so marked counts as never having met the buoy.
-- Marking a carrier as on its way out again moves no carrier, permit, copy, word or sighting.
-- Only a submersible has a sighting, and only swaps it for a better one. That's of its own meeting
-  with the buoy, or else a submersible in range had it already, through one hand fewer.
-- Until a carrier has word of the delivery, it keeps every permit that it doesn't hand on. So a
-  copy is only discarded after word has come.
-- Word starts only when a copy is within range of the buoy, and passes only between carriers that
-  are in range of each other. The buoy's count goes up by one for each delivery, and never otherwise.
-- A new carrier holds no copies, and has no word and no sighting. One only leaves empty, and that
-  changes no reading and no other carrier. `Network.leave`, which ends a recall, also needs it to be
-  within range of the buoy.
-- A carrier moves at most once on each beat of the Network's clock, by at most 384 m, and the buoy
-  never moves. That's **checked on every call** of `Network.move`, which panics at a jump, and it's
-  proved that no method gets round the check.
+Permits and memory:
 
-It's also proved that no method of the `Chart` turns a patch back to gray, and that coloring one
-patch colors no other. And it's proved that `Expedition.undo` leaves the chart as it was, that the
-craft it takes back is gone or homeward, and that every other keeps its place and its loop or
-station. Which craft that is, and which of the two happens to it, are only tested.
+- A reading's permits, held or retired, always total eight. All eight start at the instrument that
+  took it. None is retired before the reading is delivered, and a retired one never comes back.
+- No carrier holds more copies than its memory has room for, and no copy is pushed out for another.
+- A submersible with room has a place for a copy from an instrument that it holds nothing from. It
+  has one for any other copy only if that leaves a place free for each such instrument in the water.
 
-**Where the proofs stop.** The totals and the memories hold of any Network. The rules about change
-hold for each of its methods, including any that's added later, but not for a plain function in
-network.stet, or for code that replaces a whole Network or Chart. There's none today. Nothing is
-proved about who calls the methods, where a new carrier is put, or any arithmetic with fractions.
+Trades:
+
+- Permits change hands only between two carriers in range.
+- When a reading is offered to a submersible that has a place and no copy of it, that submersible
+  gets half of the giver's permits. It gets a last permit only if it has met the buoy more recently
+  than the giver, and then it always does. If neither has met the buoy, the better sighting decides.
+- A last permit can't go back and forth, or round in a circle, while those carriers' sightings and
+  meetings with the buoy stay the same.
+
+Word of delivery:
+
+- A reading is delivered only once, by a copy within range of the buoy. The count of deliveries goes
+  up by one for each, and never otherwise.
+- Word of a delivery starts at the buoy, and passes only between carriers in range.
+- A carrier discards a copy only after word has reached it. Until then, it keeps every permit that
+  it doesn't hand on.
+
+Meeting the buoy:
+
+- A meeting with the buoy counts only within range. A craft that's on its way out to a loop or
+  station counts as never having met it, even as it passes by.
+- A *sighting* is a submersible's latest news of when any submersible met the buoy. It's only ever
+  replaced by a better one, from its own meeting with the buoy or from a submersible in range. A
+  later one is better, and so is an equally late one that came through fewer hands.
+
+Coming and going:
+
+- A new craft has no copies, no word and no sighting. Starting one on its way out again changes no
+  carrier's place, copies, permits, word or sighting.
+- A craft leaves the water only when it's empty, and that changes no reading and no other carrier.
+  To end a recall, it also has to be within range of the buoy.
+- The buoy never moves, and a craft moves at most 384 m on each beat of the clock. That limit is
+  **checked on every move**, and a jump panics. It's proved that no move gets round the check.
+
+Two more things are **proved** outside the Network:
+
+- A charted patch stays charted, and charting one patch charts no other.
+- Undo leaves the chart alone. The craft that it takes back is gone or on its way home, and every
+  other keeps its place and its loop or station.
+
+**Where the proofs stop.** They don't say that a reading ever reaches the buoy. They go by what the
+Network is told: where each craft is, whether it's on its way out, and which trades to try. Telling
+it those things truly is only tested, as is all that the page shows.
+
+For programmers: the eight permits and the limits on memory hold of any Network. The rules about
+change hold for each of its methods, even one that's added later. They wouldn't cover a plain
+function in network.stet, or code that replaced a whole Network or Chart, and there's none today.
+Nothing is proved about arithmetic with fractions.
 
 These are **only tested**:
 
@@ -135,7 +157,8 @@ These are **only tested**:
   a delivery in generated chains, branching fleets and busy pairs, or at the very edge of range.
   Nothing bounds the wait in general.
 - Two loops that touch relay a reading, even if their laps take the same time, and a recall ends
-  however busy the buoy is. Both are tried on generated fleets.
+  however busy the buoy is. Both are tried on generated fleets. But long loops of about the same
+  length can take hours to relay one, which is a bug that REVIEWS.md describes.
 - The picture. Plain tests look at what's sketched and shaded, and page tests read the GPU's
   pixels. Both look for each of the eleven discoveries by its colors and place, but not its shape.
 - The panels, and the controls: taps, drags, the wheel, a pinch, the keys and the buttons. A test
