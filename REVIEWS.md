@@ -71,3 +71,69 @@ README.md names each of these gaps.
   hundred random steps on the page.
 
 Frame rate on a real GPU wasn't tried.
+
+## 2027-01-09, a second look: fingers, mixed input and load
+
+Three more bugs, all in the controls, and none in SPEC.md's rules. Each was seen on the built page,
+in Chromium, with its touch emulation for fingers. Places are in the window's pixels.
+
+### Bugs, worst first
+
+**1. One tap of a finger on a craft can recall it, and that can't be undone.**
+
+- Input: open the page on a touch screen at 667 × 375, and press "Hide the panels". Tap (455, 210),
+  which drops Instrument 5. Wait eight seconds, and tap it once, in the same place. A test's tab
+  shows it too, with `add_touch_screen`, `finger_down` and `finger_up`.
+- Right answer: its panel opens and nothing else happens, as with a mouse. README.md says that a tap
+  on a craft shows its memory and its link.
+- Seen: the panel opens under the finger, and the same tap presses its "Recall". It says "Taking its
+  copies home to the buoy.", the station is gone, and "Undo" can no longer be pressed. With both
+  taps at (400, 215), it presses "Move" instead, and the page waits for a new station.
+- It happens upright, and with the opening fleet. At 390 × 750, pause, zoom in twice, hide the
+  panels, pan until the name "3" is at (290, 659), and tap it. Instrument 3 is recalled.
+- It happens with the panels showing. At 750 × 390, pause, zoom in three times, pan until "Limpet"
+  is at (572, 196), just above the inspector, and tap it. Limpet is recalled.
+
+**2. Escape makes a loop that's being dragged vanish, but letting go still launches it.**
+
+- Input: open the page at 1280 × 800, and pause. Drag the mouse through (850, 200), (980, 200),
+  (980, 320) and (850, 320). The page says "Would be cut off". Press Escape, and then let go.
+- Right answer: either the loop is abandoned, as one laid by keys or drawn after "New loop" is, or
+  it stays in sight with its true state. README.md says that the page gives that while it's drawn.
+- Seen: at Escape the loop disappears, as if abandoned. The crosshair appears in the middle of the
+  window, and the page says "Would be linked" there. Letting go launches Sprat, cut off.
+
+**3. After a pan by the arrow keys, the page says how the wrong place would be linked.**
+
+- Input: open the page at 1280 × 800, pause, zoom in twice, and click "Limpet". Rest the mouse at
+  (800, 250), press the right arrow ten times, and click without moving the mouse.
+- Right answer: before the click, "Would be cut off" is above the pointer. README.md says that the
+  page gives the state that an aimed instrument would have.
+- Seen: it still says "Would be linked", and those words have slid to the left edge of the window.
+  The click drops an instrument that's cut off.
+
+### For the owner to decide
+
+- **The page's messages cover its buttons.** One "Took back…" hides the zoom buttons and "Hide the
+  panels" for five seconds, on a phone too. At 1280 × 800, two of them hide a craft's "Recall". A
+  message stays while the mouse rests on it, so pointing at "Zoom in" and waiting doesn't clear it.
+- **A loop that barely reaches the buoy is "Linked", but delivers about one reading a lap.** With 16
+  instruments on one such oval, one went unheard for 12 min 42 s. With the oval 170 m higher, the
+  longest wait was 74 s. A weak join at the edge of range delivered three readings in three hours.
+  Both come from driving an `Expedition` directly, and README.md promises no time for either.
+- **Enter drops an instrument behind the inspector,** if the crosshair is over it. A pointer can't,
+  and on the headlines neither can.
+- **Turning a phone on its side keeps the upright zoom,** which puts the buoy out of the window.
+
+### What else was tried, and held
+
+- Ctrl+Z after the focused button has gone, with a capital Z, and on a Russian layout. Closing the
+  Key during a wait, by Escape or by a tap outside it. Drags that end on the inspector or outside
+  the window, a right click whose release is lost, and a pinch with both fingers on one spot.
+- The opening fleet at 30 to 240 frames a second, at 1× and 8×, which all delivered at about the
+  same rate. After twelve hours it still did, and no readings had piled up.
+- A full fleet at 8×, crowded at the buoy or cut off. The script took 5 to 10 ms for a usual frame,
+  without the GPU's drawing. A very long drag does slow down: round a small circle, each move took
+  about 25 ms in the first 16 turns, and about 200 ms by the 95th.
+
+A real phone, a real GPU and browsers other than Chromium weren't tried.
