@@ -1,6 +1,6 @@
 // A finger's tap ends with a click, which the browser aims at whatever is there by then.
-import test_tabs { BrowserTab, css, wait }
-import ./panels { open_sized }
+import test_tabs { BoundingBox, BrowserTab, css, wait }
+import ./panels { open_sized, tap }
 
 with test_tabs
 
@@ -24,4 +24,47 @@ test "a tap on an instrument opens its panel under the finger, and only the next
 
   tab.tap("Recall")
   expect tab.is_visible("Taking its copies home to the buoy.")
+}
+
+fn middle(box: BoundingBox) -> (F64, F64) { (box.x + box.width / 2.0, box.y + box.height / 2.0) }
+
+// Puts the panels away, and pans until the name is at that place in the window.
+fn bring_name_to(tab: BrowserTab, name: Str, x: F64, y: F64) {
+  tab.click("Hide the panels")
+  (name_x, name_y) = middle(tab.bounding_box(css(".name", text: name)))
+  tab.key_down("shift")
+  tab.point_at(css("canvas"), 200.0, 200.0)
+  tab.pointer_down()
+  tab.point_at(css("canvas"), 300.0, 300.0)
+  tab.point_at(css("canvas"), 200.0 + x - name_x, 200.0 + y - name_y)
+  tab.pointer_up()
+  tab.key_up("shift")
+}
+
+// The mouse is then moved off the chart, as a finger would be.
+fn click(tab: BrowserTab, x: F64, y: F64) {
+  tap(tab, x, y)
+  tab.hover("Pause")
+}
+
+test "whichever button comes under it, a finger's tap does just what a mouse's click does" {
+  set_time_limit(480s)
+  (width, height, name) = each((667, 375, "Limpet"), (390, 750, "3"))
+  tab = open_sized(width, height)
+  tab.click("Pause")
+  for _ in 0..3 { tab.click("Zoom in") }
+  bring_name_to(tab, name, 200.0, 200.0)
+  click(tab, 200.0, 200.0)
+  buttons = tab.bounding_boxes(css(".orders button, .memory button:first-child"))
+  expect buttons.size == 4
+  for (x, y) in buttons.map(middle) {
+    bring_name_to(tab, name, x, y)
+    click(tab, x, y)
+    clicked = tab.screen()
+    expect clicked.contains("{name} holds")
+    tab.click("Close")
+    tab.click("Hide the panels")
+    touch(tab, x, y)
+    expect tab.screen() == clicked
+  }
 }
