@@ -88,6 +88,9 @@ view Trench() {
     on.pointerup={helm.lift(event)}
     on.pointercancel={helm.cancel(event)}
     on.pointerleave={helm.leave()}
+    // A browser follows a finger's tap with a click on whatever is there by then, such as a panel
+    // that the tap opened. Preventing that also keeps it from giving the chart the focus.
+    on.touchend.prevent={Window.focus("chart")}
     on.wheel.prevent={helm.follow(gestures.wheel(event, always_zooms: true))}
     on.keydown={
       window = helm.sight.window.to_f64()

@@ -33,11 +33,14 @@ fn bring_name_to(tab: BrowserTab, name: Str, x: F64, y: F64) {
   tab.click("Hide the panels")
   (name_x, name_y) = middle(tab.bounding_box(css(".name", text: name)))
   tab.key_down("shift")
-  tab.point_at(css("canvas"), 200.0, 200.0)
-  tab.pointer_down()
-  tab.point_at(css("canvas"), 300.0, 300.0)
-  tab.point_at(css("canvas"), 200.0 + x - name_x, 200.0 + y - name_y)
-  tab.pointer_up()
+  for _ in 0..4 {
+    tab.point_at(css("canvas"), 200.0, 200.0)
+    tab.pointer_down()
+    tab.point_at(css("canvas"), 220.0, 200.0)
+    tab.point_at(css("canvas"), 200.0 + (x - name_x) / 4.0, 200.0 + (y - name_y) / 4.0)
+    tab.pointer_up()
+  }
+
   tab.key_up("shift")
 }
 
@@ -67,4 +70,12 @@ test "whichever button comes under it, a finger's tap does just what a mouse's c
     touch(tab, x, y)
     expect tab.screen() == clicked
   }
+}
+
+test "a finger's tap gives the chart the keyboard's focus" {
+  set_time_limit(480s)
+  tab = open_sized(667, 375)
+  tab.tap("Hide the panels")
+  touch(tab, 455.0, 210.0)
+  expect tab.is_focused(css("canvas"))
 }
