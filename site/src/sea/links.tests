@@ -23,7 +23,7 @@ fn drop(edit sea: Expedition, station: Vec2) -> CarrierId {
 
 // Drops an instrument at each station, and returns the most seconds that any of them then goes
 // without a delivery.
-fn longest_silence(edit sea: Expedition, stations: [Vec2], minutes: Int) -> Int {
+pub fn longest_silence(edit sea: Expedition, stations: [Vec2], minutes: Int) -> Int {
   var heard_at = Map<CarrierId, Int>(), sources = Map<ReadingId, CarrierId>(), longest = 0
   for station in stations { heard_at[drop(edit sea, station)] = 0 }
   for second in 1..=minutes * minute {
