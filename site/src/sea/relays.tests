@@ -1,10 +1,15 @@
 // Loops that are alike take about as long to go round, so their submersibles can keep missing each
 // other. An instrument that's linked through them still has to be heard every ten minutes.
-import shading { Vec2, vec2 }
+import math { tau }
+import random { Rng }
+import shading { Vec2, direction, vec2 }
 import ./expedition { Expedition }
+import ./linkage { Linkage }
 import ./links { longest_silence }
 import ./opening
+import ./outline
 import ./path { Path }
+import ./trench
 
 const ten_minutes = 10 * 60
 
@@ -54,4 +59,141 @@ test "left alone for ten minutes, the opening fleet delivers at least 500 readin
   var sea = opening.fleet()
   _ = sea.advance(F32(ten_minutes))
   expect sea.network.carriers[0].heard >= 500
+}
+
+// ## Any fleet within the limits
+
+const fifty_kilometers: F32 = 50_000 / trench.meters_per_unit
+
+fn between(edit rng: Rng, low: F32, high: F32) -> F32 { low + F32(rng.float()) * (high - low) }
+
+// A craft's pace goes by its number, so the numbers are varied too.
+fn launched_anyhow(edit rng: Rng, take loops: List<Path>) -> Expedition {
+  var sea = Expedition()
+  for _ in 0..rng.below(200) {
+    _ = sea.drop_instrument(trench.hydrophone)
+    _ = sea.undo()
+  }
+
+  rng.shuffle(edit loops)
+  longest_pause = [1, 10, 90][rng.below(3)]
+  for patrol in loops { launch(edit sea, patrol, rng.below(longest_pause)) }
+  sea
+}
+
+// It may start at any corner, and go either way round.
+fn any_way_round(edit rng: Rng, take corners: List<Vec2>) -> Path {
+  if rng.chance(0.5) { corners.reverse() }
+  first = rng.below(corners.size)
+  loop_through(corners[first..] + corners[..first])
+}
+
+fn stretched_zigzag(edit rng: Rng, stretch: F32, lowered: F32) -> Path {
+  any_way_round(edit rng, zigzag.map(at => vec2(830 + (at.x - 830) * stretch, at.y + lowered)))
+}
+
+fn is_within(distance: Int, a: Path, b: Path) -> Bool {
+  outline.of_loop(a).is_within(distance, outline.of_loop(b))
+}
+
+fn lowest_point(patrol: Path) -> Vec2 { patrol.points.max_by(at => at.y) else panic("it has some") }
+
+fn is_linked_through_two_at_most(links: Linkage, station: Vec2) -> Bool {
+  links.link(:instrument, outline.of_place(station)) is :linked(through) and through.size <= 2
+}
+
+// Two loops of up to 50 km, and often of the same length, that join at their tips or cross there.
+fn long_pair(edit rng: Rng) -> List<Path> {
+  loop {
+    stretch = 1.25 - between(edit rng, 0, 1) * between(edit rng, 0, 1)
+    other = stretch * [1, between(edit rng, 0.9, 1.1), between(edit rng, 0.2, 2)][rng.below(3)]
+    lowered = between(edit rng, 0, 40)
+    upper = stretched_zigzag(edit rng, stretch, lowered)
+    lower = stretched_zigzag(edit rng, other, lowered + between(edit rng, 200, 260))
+    if max(upper.length(), lower.length()) <= fifty_kilometers and is_within(40, upper, lower) {
+      return [upper, lower]
+    }
+  }
+}
+
+fn longest_silence_below_a_long_pair(seed: Int, minutes: Int) -> Int {
+  var rng = random.new(seed)
+  pair = long_pair(edit rng)
+  var sea = launched_anyhow(edit rng, pair)
+  station = lowest_point(pair[1]) + vec2(0, between(edit rng, 0, 79))
+  expect is_linked_through_two_at_most(Linkage(sea.fleet), station)
+  longest_silence(edit sea, [station], minutes)
+}
+
+test "an instrument below any two loops of up to 50 km is heard, however they're launched" (
+  seed: u32,
+) {
+  set_time_limit(120s)
+  expect longest_silence_below_a_long_pair(seed, 60) < ten_minutes
+}
+
+// The other loops join the lower of the pair, and most of them lead nowhere.
+fn longest_silence_in_a_tangle(seed: Int, minutes: Int) -> Int {
+  var rng = random.new(seed), loops = long_pair(edit rng)
+  count = 3 + rng.below(10)
+  while loops.size < count {
+    patrol = stretched_zigzag(edit rng, between(edit rng, 0.2, 1.15), between(edit rng, 340, 450))
+    if patrol.length() <= fifty_kilometers { loops.push(patrol) }
+  }
+
+  var sea = launched_anyhow(edit rng, loops)
+  stations = List.filled_by(1 + rng.below(16), _ => {
+    patrol = loops[rng.below(2)]
+    patrol.points[rng.below(patrol.points.size)]
+  })
+
+  links = Linkage(sea.fleet)
+  expect stations.all(station => is_linked_through_two_at_most(links, station))
+  longest_silence(edit sea, stations, minutes)
+}
+
+test "every instrument on two long loops is heard, whatever other loops join them" {
+  set_time_limit(120s)
+  expect longest_silence_in_a_tangle(each(0..20), 30) < ten_minutes
+}
+
+// Each oval joins the one before, and is out of range of the rest and of the buoy. So the chain may
+// wind back up toward the buoy.
+fn chain_of_ovals(edit rng: Rng, count: Int) -> List<Path> {
+  radii = vec2(50, between(edit rng, 112, 145))
+  var ovals = List<Path>(), center = Vec2.zero(), misses = 0
+  while ovals.size < count {
+    if ovals.is_empty() or misses == 100 {
+      center = vec2(830, 45 + radii.y)
+      (ovals, misses) = ([opening.oval(center, radii, 0)], 0)
+    }
+
+    next = center
+      + direction(between(edit rng, 0, tau)) * (radii * 2 + vec2(1, 1) * between(edit rng, -30, 35))
+    oval = opening.oval(next, radii, 0)
+    misses += 1
+    if trench.is_water(next + vec2(0, radii.y))
+        and oval.points.all(at => (at - trench.hydrophone).length() > 90)
+        and next.y > radii.y
+        and is_within(40, oval, ovals[ovals.size - 1])
+        and not ovals[..ovals.size - 1].any(earlier => is_within(80, oval, earlier)) {
+      ovals.push(oval)
+      (center, misses) = (next, 0)
+    }
+  }
+
+  ovals
+}
+
+fn longest_silence_along_a_chain(seed: Int, minutes: Int) -> Int {
+  var rng = random.new(seed)
+  ovals = chain_of_ovals(edit rng, 3 + rng.below(10))
+  var sea = launched_anyhow(edit rng, ovals)
+  last = ovals[ovals.size - 1]
+  longest_silence(edit sea, [last.points[rng.below(last.points.size)]], minutes)
+}
+
+test "an instrument at the end of any chain of like ovals is heard, however they're launched" {
+  set_time_limit(120s)
+  expect longest_silence_along_a_chain(each(0..30), 60) < ten_minutes
 }
