@@ -4,6 +4,7 @@ import ../rules/carrier { CarrierId, Kind }
 import ../rules/network { Network, buoy }
 import ./chart { Chart }
 import ./craft { Craft, Job }
+import ./joins
 import ./meetings { Event }
 import ./outline { spot }
 import ./path { Path }
@@ -57,7 +58,7 @@ pub fn Expedition.drop_instrument(edit self, near: Vec2) -> CarrierId? {
   job = Job.survey(@chart.plan_survey(station))
   @fleet.push(Craft { id, name, job, at, course: path.between(at, station) })
   @undoable.push(id)
-  @find_grazes()
+  @find_stops()
   id
 }
 
@@ -68,7 +69,7 @@ pub fn Expedition.launch(edit self, patrol: Path) -> CarrierId? {
   id = @network.join(:submersible, spot(at))
   @fleet.push(Craft { id, name, job: :patrol(patrol), at, course: path.between(at, patrol.at(0)) })
   @undoable.push(id)
-  @find_grazes()
+  @find_stops()
   id
 }
 
@@ -90,7 +91,7 @@ fn Expedition.send_out(edit self, id: CarrierId, kind: Kind, job: Job, destinati
     }
   }
 
-  @find_grazes()
+  @find_stops()
 }
 
 pub fn Expedition.recall(edit self, id: CarrierId) {
@@ -104,7 +105,7 @@ fn Expedition.send_home(edit self, id: CarrierId) {
     if craft.id == id { craft.recall() }
   }
 
-  @find_grazes()
+  @find_stops()
 }
 
 // Nothing that's been done so far can be taken back.
@@ -133,7 +134,7 @@ pub fn Expedition.undo(edit self) -> Craft? {
   meetings.discard_all(edit @network, id)
   if @network.lift_out(id) {
     @fleet.retain(craft => craft.id != id)
-    @find_grazes()
+    @find_stops()
   } else {
     @send_home(id)
   }
@@ -141,9 +142,11 @@ pub fn Expedition.undo(edit self) -> Craft? {
   taken
 }
 
-fn Expedition.find_grazes(edit self) {
+fn Expedition.find_stops(edit self) {
   listeners = @fleet.filter_map(craft => spot(try craft.station())) + [spot(trench.hydrophone)]
+  joins_of = joins.of_fleet(@fleet)
   for edit craft in @fleet {
+    craft.joins = joins_of.get(craft.id) else []
     if craft.job is :patrol(patrol) {
       craft.grazes = listeners.filter_map(listener => outline.graze(patrol, listener)).sorted()
     }
@@ -183,7 +186,7 @@ fn Expedition.beat(edit self) -> List<Event> {
   meetings.hold(edit @network, edit events, docked)
   for event in events { @respond_to(event) }
   for edit craft in @fleet {
-    craft.waits_for_beat = false
+    craft.count_a_beat(@network)
     sighted_at = @network.carriers[craft.id].sighting?.beat else 0
     craft.seconds_since_sighting = F32(@network.now - sighted_at) * beat_seconds
   }

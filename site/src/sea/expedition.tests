@@ -263,9 +263,10 @@ test "two submersibles on one loop drift apart, and each slows down while it tra
   _ = sea.drop_instrument(vec2(950, 400))
   var slowest: F32 = 99
   for _ in 0..60 {
-    from = sea.fleet[0].at
+    before = copy sea.fleet[0]
     _ = sea.advance(1)
-    slowest = min(slowest, (sea.fleet[0].at - from).length())
+    if before.pause is not none or sea.fleet[0].pause is not none { continue }
+    slowest = min(slowest, (sea.fleet[0].at - before.at).length())
   }
 
   expect 15 < slowest < 35

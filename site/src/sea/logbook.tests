@@ -95,9 +95,11 @@ fn Logbook.undo(edit self) {
     expect @sea.craft(id)?.stage == :homeward and @sea.place_of(id) == @carriers[id].at
   }
 
-  // A submersible no longer stops for a station that's gone.
+  // A submersible no longer stops for a station or a loop that's gone.
   for craft in before.fleet.filter(other => other.id != id) {
-    expect @sea.craft(craft.id).map(kept => Craft { ..kept, grazes: craft.grazes }) == craft
+    expect @sea.craft(craft.id)
+        .map(kept => Craft { ..kept, grazes: craft.grazes, joins: craft.joins })
+      == craft
   }
 
   @expect_same_books()

@@ -20,6 +20,12 @@ pub fn Path.at(self, distance: F32) -> Vec2 {
   @points[index].mix(@points[index + 1], steps - F32(index))
 }
 
+// How far along a loop its nearest point to that place is. Its start counts as its end.
+pub fn Path.distance_nearest(self, place: Vec2) -> F32 {
+  distances = List.filled_by(@points.size - 1, k => F32(k + 1) * spacing)
+  distances.min_by(distance => (@at(distance) - place).length()) else panic("it has two points")
+}
+
 // A straight course, which rises over any rock that's in the way. Its ends stay where they are,
 // even if they're close to the rock, or a craft would jump as it changed course.
 pub fn between(from: Vec2, to: Vec2) -> Path {
