@@ -205,3 +205,36 @@ test "a finger that's down says how an instrument would be linked, until it's li
   tab.finger_up()
   expect tab.count(css(".forecast")) == 0 and tab.has_text(css(".totals"), "1 cut off")
 }
+
+// ## Keys during a drag
+
+const square = [(850.0, 200.0), (980.0, 200.0), (980.0, 320.0), (850.0, 320.0)]
+
+fn begin_square(tab: BrowserTab) {
+  for k, (x, y) in square {
+    tab.point_at(canvas, x, y)
+    if k == 0 { tab.pointer_down() }
+  }
+}
+
+fn forecast(tab: BrowserTab) -> List<Text> { tab.texts(css(".forecast")) }
+
+test "Escape abandons the loop that's being dragged, and the rest of the drag does nothing" {
+  tab = open_tab("/")
+  tab.click("Pause")
+  is_zoomed = each(false, true)
+  if is_zoomed { tab.click("Zoom in") }
+  begin_square(tab)
+  expect forecast(tab).size == 1
+  tab.press("escape")
+  expect tab.count(css(".crosshair")) == 0 and forecast(tab) == []
+  tab.point_at(canvas, 830.0, 300.0)
+  expect forecast(tab) == []
+  tab.pointer_up()
+  expect tab.count(css(".crosshair")) == 0 and fleet_size(tab) == 7 and tab.is_disabled("Undo")
+  if is_zoomed { expect_view(tab, zoomed(2), 2) } else { expect_view(tab, squid, 1) }
+
+  begin_square(tab)
+  tab.pointer_up()
+  expect tab.texts(css(".name"))[7..] == ["Sprat"]
+}
