@@ -238,3 +238,33 @@ test "Escape abandons the loop that's being dragged, and the rest of the drag do
   tab.pointer_up()
   expect tab.texts(css(".name"))[7..] == ["Sprat"]
 }
+
+// The crosshair would be linked where it starts, and the pointer's tap and loop are both cut off.
+test "whatever keys are pressed during a tap or a drag, letting go does just what the page says" {
+  set_time_limit(240s)
+  is_drag = each(false, true)
+  tab = open_tab("/")
+  for keys in [
+    "w", "enter enter", "space space d", "tab shift+tab", "escape escape", "escape enter enter",
+  ] {
+    if is_drag {
+      begin_square(tab)
+    } else {
+      tab.point_at(canvas, 980.0, 320.0)
+      tab.pointer_down()
+    }
+
+    press_all(tab, keys)
+    is_abandoned = keys.contains("escape")
+    expect forecast(tab) == if is_abandoned { [] } else { ["Would be cut off"] }
+    expect tab.count(css(".crosshair")) == 0 and fleet_size(tab) == 7
+    tab.pointer_up()
+    added = if is_abandoned { 0 } else { 1 }
+    expect fleet_size(tab) == 7 + added and tab.count(css(".name.cut_off")) == added
+    tab.press("ctrl+z")
+  }
+
+  // The keys work again once the pointer is up.
+  tab.press("w")
+  expect forecast(tab) == ["Would be linked"]
+}
