@@ -55,8 +55,13 @@ fn undo_by_keys(event: KeyEvent) {
   if not event.repeat { world.undo() }
 }
 
+fn escape() {
+  helm.abandon()
+  world.stop_waiting()
+}
+
 view Page() {
-  <main class="dark" on.keydown={undo_by_keys(event)} on.keydown.escape={world.stop_waiting()}>
+  <main class="dark" on.keydown={undo_by_keys(event)} on.keydown.escape={escape()}>
     <Trench/>
     <Lettering/>
     <Masthead/>

@@ -30,7 +30,8 @@ live pixel = (helm.sight.window / 2 + @from_middle).max(Vec2.zero()).min(helm.si
 pub live place = helm.sight.to_trench(F64(@pixel.x), F64(@pixel.y))
 pub live stroke = @corners + [@place]
 
-pub fn show() { @is_shown = true }
+// It would hide the pointer's tap or loop, which letting go would still carry out.
+pub fn show() { @is_shown = not helm.is_in_use }
 
 pub fn hide() { @is_shown = false }
 
@@ -39,9 +40,9 @@ pub fn abandon() { @corners.clear() }
 pub fn press(event: KeyEvent) {
   order = @listener.press(event, commands) else return
 
-  // The first key only shows it, so that nothing is dropped unseen. Only a move repeats.
-  if not @is_shown { return show() }
+  // Only a move repeats. The first key only shows it, so that nothing is dropped unseen.
   if event.repeat and order is not :move(_) { return }
+  if not @is_shown { return show() }
   match order {
     :move(way) => move(way)
     :tap => tap()

@@ -20,6 +20,10 @@ pub var hovered: Vec2? = none
 var pressed_craft: CarrierId? = none
 var pressed_headlines = false
 
+// An abandoned tap or drag lasts until the pointer is lifted.
+var is_abandoned = false
+pub live is_in_use = @is_abandoned or not @stroke.is_empty()
+
 pub fn resize(width: F32, height: F32) {
   window = vec2(max(width, 1), max(height, 1))
   if window == @sight.window { return }
@@ -43,11 +47,12 @@ pub fn press(event: PointerEvent) {
   @pressed_craft = names.craft_at(at)
   @pressed_headlines = news.headlines_cover(event.client_x, event.client_y)
   @hovered = if @pressed_headlines { none } else { at }
-  @stroke.clear()
+  end_gesture()
   if is_drawing { @stroke.push(at) }
 }
 
 pub fn move(event: PointerEvent) {
+  if @is_abandoned { return }
   at = @sight.to_trench(event.x, event.y)
 
   // A tap lands where it began, though the pointer may wobble.
@@ -63,16 +68,22 @@ pub fn lift(event: PointerEvent) {
   @pointers.lift(event)
   if @stroke.size == 1 and not @pressed_headlines { world.tap(@stroke[0], @pressed_craft) }
   if @stroke.size > 1 { world.finish_loop(@stroke) }
-  @stroke.clear()
+  end_gesture()
 }
 
 pub fn cancel(event: PointerEvent) {
   @pointers.cancel(event)
+  end_gesture()
+}
+
+fn end_gesture() {
   @stroke.clear()
+  @is_abandoned = false
 }
 
 // The rest of the gesture does nothing.
 pub fn abandon() {
+  if @is_in_use { (@is_abandoned, @hovered) = (true, none) }
   @pointers = Pointers.new()
   @stroke.clear()
 }

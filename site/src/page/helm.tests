@@ -255,11 +255,11 @@ test "whatever keys are pressed during a tap or a drag, letting go does just wha
     }
 
     press_all(tab, keys)
-    is_abandoned = keys.contains("escape")
-    expect forecast(tab) == if is_abandoned { [] } else { ["Would be cut off"] }
+    has_escape = keys.contains("escape")
+    expect forecast(tab) == if has_escape { [] } else { ["Would be cut off"] }
     expect tab.count(css(".crosshair")) == 0 and fleet_size(tab) == 7
     tab.pointer_up()
-    added = if is_abandoned { 0 } else { 1 }
+    added = if has_escape { 0 } else { 1 }
     expect fleet_size(tab) == 7 + added and tab.count(css(".name.cut_off")) == added
     tab.press("ctrl+z")
   }
@@ -267,4 +267,16 @@ test "whatever keys are pressed during a tap or a drag, letting go does just wha
   // The keys work again once the pointer is up.
   tab.press("w")
   expect forecast(tab) == ["Would be linked"]
+}
+
+test "Escape abandons a finger's loop too, and shows no crosshair if it's held past the end" {
+  tab = open_tab("/")
+  tab.focus(each(canvas, "Pause"))
+  tab.finger_down(canvas, 900.0, 200.0)
+  tab.finger_move(canvas, 1100.0, 200.0)
+  tab.key_down("escape")
+  tab.finger_move(canvas, 1100.0, 300.0)
+  tab.finger_up()
+  tab.key_repeat("escape")
+  expect fleet_size(tab) == 7 and tab.count(css(".crosshair")) == 0
 }

@@ -76,6 +76,7 @@ test "a stroke that's half drawn at Escape launches nothing" {
   tab.point_at(canvas, 1100.0, 300.0)
   tab.pointer_up()
   expect fleet_size(tab) == 7 and tab.is_visible("Linked through Minnow.")
+  expect not is_waiting(tab) and tab.count(css(".crosshair")) == 0
 }
 
 // The crosshair starts in the middle of the window, and moves 20 pixels at a time.
