@@ -1,7 +1,7 @@
 // A tap on a name. Each is aimed by where the browser has really put that name.
-import test_tabs { BoundingBox, BrowserTab, css, open_tab }
+import test_tabs { BoundingBox, BrowserTab, css, open_tab, wait }
 import ./panels { open_sized, tap }
-import ./plans { fleet }
+import ./plans { fleet, open_paused }
 
 with test_tabs
 
@@ -99,4 +99,30 @@ test "after Move, a tap on another craft's name is the instrument's order, and p
 
   expect is_picked(tab, "Instrument 4") and tab.is_visible("Hasn't met the buoy since it moved.")
   expect fleet(tab).size == 7 and not tab.has_text(css("body"), "Waiting for")
+}
+
+fn is_in_window(box: BoundingBox, width: F64, height: F64) -> Bool {
+  -box.width < box.x < width and -box.height < box.y < height
+}
+
+test "two names that meet outside the window stay out of it, and a tap there drops an instrument" {
+  set_time_limit(480s)
+  tab = open_paused()
+  for _ in 0..2 { tap(tab, 1100.0, 230.0) }
+  tab.click("1×")
+  wait(3s)
+  tab.click("Pause")
+  expect ["5", "6"].all(name => is_in_window(box_of(tab, name), 1280.0, 800.0))
+  tab.click("Zoom in")
+  expect not ["5", "6"].any(name => is_in_window(box_of(tab, name), 1280.0, 800.0))
+  tap(tab, 891.0, 102.0)
+  expect fleet(tab)[7..] == ["5", "6", "7"]
+}
+
+test "on a phone, a zoom that leaves Pipit out of the window leaves its name out too" {
+  set_time_limit(480s)
+  tab = open_sized(360, 640)
+  tab.click("Pause")
+  tab.click("Zoom in")
+  expect not is_in_window(box_of(tab, "Pipit"), 360.0, 640.0)
 }
