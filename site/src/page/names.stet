@@ -59,9 +59,11 @@ fn wanted_tag(craft: Craft) -> Tag {
 
   // In a small window it hangs a little lower, or it would hide its craft.
   below = max(30 / helm.sight.units_per_pixel(), 14)
+  craft_at = helm.sight.to_window(craft.at)
   Tag {
     craft: craft.id,
-    middle: helm.sight.to_window(craft.at) + vec2(0, below),
+    craft_at,
+    middle: craft_at + vec2(0, below),
     width: F32(short_name(craft).size * 7 + 10 + mark),
   }
 }

@@ -5,7 +5,7 @@ import ../rules/carrier { CarrierId }
 pub const height: F32 = 16
 const margin: F32 = 1
 
-pub data Tag { craft: CarrierId, middle: Vec2, width: F32 }
+pub data Tag { craft: CarrierId, craft_at: Vec2, middle: Vec2, width: F32 }
 
 pub fn Tag.covers(self, pixel: Vec2) -> Bool {
   abs(pixel.x - @middle.x) <= @width / 2 and abs(pixel.y - @middle.y) <= height / 2
