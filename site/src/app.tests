@@ -331,6 +331,21 @@ test "the pointer shows an instrument's reach, or the range of the craft that's 
   expect ring_strength(tab, instrument, 80) > 15
 }
 
+test "after a pan, the ring is round the place that's under the pointer now" {
+  set_time_limit(480s)
+  tab = open_trench()
+  tab.set_gpu_drawing(false)
+  tab.click("Zoom in")
+  tab.point_at(css("canvas"), 600.0, 200.0)
+  for _ in 0..3 { tab.press_in(css("canvas"), "right") }
+  tab.set_gpu_drawing(true)
+  wait(50ms)
+
+  // The ring's radius is 159 pixels at this zoom.
+  blue = List.filled_by(12, k => Int(tab.color_at(css("canvas"), F64(757 + k), 200.0).b))
+  expect blue[..5].any(on_the_ring => on_the_ring > blue[11] + 15)
+}
+
 test "the crosshair shows an instrument's reach, and then the loop that it's laying" {
   set_time_limit(480s)
   tab = open_trench()
