@@ -89,7 +89,10 @@ view Trench() {
       crosshair.hide()
       helm.press(event)
     }
-    on.pointermove={helm.move(event)}
+    on.pointermove={
+      crosshair.give_way()
+      helm.move(event)
+    }
     on.pointerup={helm.lift(event)}
     on.pointercancel={helm.cancel(event)}
     on.pointerleave={helm.leave()}

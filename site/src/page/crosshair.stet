@@ -35,6 +35,11 @@ pub fn show() { @is_shown = not helm.is_in_use }
 
 pub fn hide() { @is_shown = false }
 
+// A mouse that moves takes over the aim, unless a loop is being laid.
+pub fn give_way() {
+  if @corners.is_empty() { hide() }
+}
+
 pub fn abandon() { @corners.clear() }
 
 pub fn press(event: KeyEvent) {

@@ -139,3 +139,14 @@ test "the crosshair says how an instrument or its loop would be linked" {
   for _ in 0..3 { tab.press("a") }
   expect tab.texts(css(".forecast")) == ["Would be linked"]
 }
+
+test "a mouse that moves takes over from the crosshair, but not from a loop that's half laid" {
+  tab = open_tab("/")
+  is_laying = each(false, true)
+  tab.press("tab")
+  if is_laying { tab.press("space") }
+  tab.point_at(css("canvas"), 1000.0, 200.0)
+  expect tab.count(css(".crosshair")) == if is_laying { 1 } else { 0 }
+  expect tab.texts(css(".forecast"))
+    == [if is_laying { "Too small so far" } else { "Would be cut off" }]
+}

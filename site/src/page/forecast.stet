@@ -16,7 +16,7 @@ live stroke = if crosshair.is_shown { crosshair.stroke } else { helm.stroke }
 live aim = if crosshair.is_shown { some(crosshair.place) } else { helm.hovered }
 
 // This follows the fleet on every frame, so it's kept apart from the work of finding a link.
-live would_pick = world.awaited is none and @aim is some(at) and names.craft_at(at) is not none
+live would_pick = world.awaited is none and @aim is some(at) and helm.craft_aimed_at(at) is not none
 
 // `state` is none for a loop that's too small.
 data Prospect { at: Vec2, state: State? }
