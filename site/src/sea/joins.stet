@@ -30,8 +30,8 @@ fn Loop.joins(self, loops: [Loop]) -> List<Join> {
   var found = List<Join>()
   if @reaches_the_buoy { return found }
   for other in loops {
-    if other.id == @id or not @outline.is_within(firm_join, other.outline) { continue }
-    found.push(@join_with(other))
+    if other.id == @id { continue }
+    found.push(@join_with(other) else continue)
     if other.reaches_the_buoy { break }
   }
 
@@ -39,11 +39,11 @@ fn Loop.joins(self, loops: [Loop]) -> List<Join> {
 }
 
 // Loops may cross in several places, and two that wait for each other have to choose the same one.
-fn Loop.join_with(self, other: Loop) -> Join {
+fn Loop.join_with(self, other: Loop) -> Join? {
   spot = if @id < other.id {
-    @outline.gap_to(other.outline).from
+    (try @outline.gap_within(firm_join, other.outline)).from
   } else {
-    other.outline.gap_to(@outline).to
+    (try other.outline.gap_within(firm_join, @outline)).to
   }
 
   Join { partner: other.id, distance: @patrol.distance_nearest(outline.place(spot)) }

@@ -19,6 +19,8 @@ pub fn place(at: Spot) -> Vec2 { vec2(F32(at.x), F32(at.y)) }
 
 pub fn Gap.length(self) -> F32 { (place(@to) - place(@from)).length() }
 
+fn Gap.reversed(self) -> Gap { Gap { from: @to, to: @from } }
+
 pub fn of_place(at: Vec2) -> Outline { Outline { spots: [spot(at)] } }
 
 pub fn of_loop(patrol: Path) -> Outline {
@@ -67,6 +69,11 @@ pub fn graze(patrol: Path, listener: Spot) -> F32? {
 }
 
 pub fn Outline.is_within(self, distance: Int, other: Outline) -> Bool {
+  @gap_within(distance, other) is not none
+}
+
+// Any gap that's no longer than that, which is much quicker to find than the shortest.
+pub fn Outline.gap_within(self, distance: Int, other: Outline) -> Gap? {
   come_within(distance, @spots, other.spots)
 }
 
@@ -78,13 +85,15 @@ pub fn Outline.gap_to(self, other: Outline) -> Gap {
 
 // A loop has thousands of Spots, so both searches halve the longer stretch, and pass over any two
 // stretches that can't be near enough.
-fn come_within(distance: Int, ours: [Spot], theirs: [Spot]) -> Bool {
-  if middle(ours).is_within(distance, middle(theirs)) { return true }
-  if least_gap(ours, theirs) > F32(distance) { return false }
-  if ours.size < theirs.size { return come_within(distance, theirs, ours) }
+fn come_within(distance: Int, ours: [Spot], theirs: [Spot]) -> Gap? {
+  gap = Gap { from: middle(ours), to: middle(theirs) }
+  if gap.from.is_within(distance, gap.to) { return gap }
+  if least_gap(ours, theirs) > F32(distance) { return none }
+  if ours.size < theirs.size { return come_within(distance, theirs, ours)?.reversed() }
   half = ours.size / 2
-  half > 0
-    and (come_within(distance, ours[..half], theirs) or come_within(distance, ours[half..], theirs))
+  if half == 0 { return none }
+  if come_within(distance, ours[..half], theirs) is some(found) { return found }
+  come_within(distance, ours[half..], theirs)
 }
 
 fn narrow(edit shortest: Gap, ours: [Spot], theirs: [Spot]) {
