@@ -7,7 +7,7 @@ and word of its delivery travels back down in gold, from carrier to carrier.
 
 - **Tap** the water to drop an instrument.
 - **Drag** to draw a loop, and the buoy launches a submersible to patrol it. A loop needn't reach
-  the buoy, if a chain of loops that join links it to one that does.
+  the buoy, if a chain of loops that join links it to one that does. Escape abandons the drag.
 - **Tap a craft** or its name to see its memory and its link, follow one of its readings, give it a
   new loop or station, or recall it to the buoy.
 - **Undo**, Ctrl+Z or Cmd+Z takes back the latest drop or launch.
@@ -24,17 +24,29 @@ It's written in Stet, and needs a browser with WebGPU.
     stet prove    # proves the rules
     stet test     # runs the tests
 
-## An open question
-
-Should Undo be allowed to destroy copies? It's meant to lift a craft out where it is, but SPEC.md
-says that a copy is discarded only after word of its delivery has reached its carrier. That rule is
-kept, so **a craft that holds a copy without such word takes it to the buoy first**. An instrument
-usually holds one within two seconds of reaching its station.
-
 ## Limits
 
 An expedition doesn't outlast its page. A reload loses every instrument, loop and discovery, and
 starts again from the opening fleet.
+
+An instrument never goes ten minutes without a delivery if it's linked through one or two loops of
+up to 50 km each, or through a chain of like ovals, about 1.2 km wide and 3 km tall. That holds
+whatever the order and timing of the launches. No time is promised for a weak join, a crowded loop
+that barely reaches the buoy, or a longer chain of very long loops.
+
+These waits between deliveries were measured in the expedition's time, over two hours of each fleet.
+
+| Fleet | Fleets tried | Longest wait | Promised |
+|-|-:|-|-|
+| Two loops of up to 50 km | 1,000 | 5 min 24 s | yes |
+| The same, with up to 10 more loops and 16 instruments | 100 | 5 min 58 s | yes |
+| Two long loops, with 12 instruments crowding the upper one | 50 | 6 min 41 s | yes |
+| A winding chain of 3 to 12 like ovals | 1,000 | 5 min 21 s | yes |
+| Two ovals that join weakly, 600 m apart | 100 | 77 min | no |
+| Two long loops 600 m apart, or two ovals 960 m apart | 140 | all of the two hours | no |
+| 16 instruments on a long loop that barely reaches the buoy | 40 | 8 min 31 s | no |
+| A chain of three long zigzags | 100 | 4 min 53 s | no |
+| A chain of five loops of about 40 km | 100 | 9 min 35 s | no |
 
 ## Links
 
@@ -45,12 +57,25 @@ neither. They're worked out for the viewer, and no carrier learns anything from 
   the buoy itself. Two loops join within 480 m, and join weakly within 960 m. Nothing is linked
   through an instrument.
 - A craft is *linked* if these lead to the buoy, *weakly linked* if that takes a weak join, and
-  otherwise *cut off*. While no craft is changing place, a linked instrument keeps being heard, and
-  nothing that a cut-off one newly reads is delivered.
+  otherwise *cut off*. While no craft is changing place, a linked instrument keeps being heard,
+  within the limits above, and nothing that a cut-off one newly reads is delivered.
 - A craft's panel names as few loops as give its state, or else the gap to the nearest of the buoy
   and the loops that aren't cut off. The chart draws each state and each gap, and the totals count
   the instruments that are cut off.
-- While a loop is drawn or an instrument aimed, the page says which state it would have.
+- While a loop is drawn or an instrument aimed, the page says which state it would have. That's of
+  the place that's under the pointer now, however the view has changed.
+
+## Taps, drags and names
+
+- One tap or drag on the chart does one thing, and it's the thing that the page showed. A tap never
+  presses anything that comes under the finger, and the next one works at once.
+- Escape during a tap or a drag abandons it, and the rest of it does nothing. The crosshair doesn't
+  appear, and its keys do nothing, until the pointer is lifted.
+- If the view moves during a tap, the tap is on what's under the pointer then. If it moves during a
+  drag, the loop runs on to there.
+- A mouse that moves over the chart takes the aim from the crosshair, unless a loop is half laid.
+- A name is moved only past those that are in its way. If its craft is outside the window, it's
+  never moved to a place inside.
 
 ## New orders
 
@@ -70,7 +95,8 @@ neither. They're worked out for the viewer, and no carrier learns anything from 
   refused doesn't count. With nothing to take back, the button and the keys do nothing.
 - The craft discards the copies that it has word of. If that leaves it empty, it's lifted out where
   it is, and is free at once. Otherwise it loses its loop or station at once, and goes home as a
-  recalled craft does. The page says so, and earlier drops and launches can still be taken back.
+  recalled craft does, since Undo may not destroy a copy. The page says so, and earlier drops and
+  launches can still be taken back.
 - Every other craft stays where it is, with its loop or station, and no patch goes back to gray.
   What the page says and draws of links is true at once.
 - The craft's panel closes, which ends a wait for its order. Another craft's panel and wait stay.
@@ -155,15 +181,15 @@ These are **only tested**:
 - A linked instrument keeps being heard, in any order of launch, in any crowd and after new orders,
   and a cut-off one delivers nothing new. In sea/links.tests, no linked one goes ten minutes without
   a delivery in generated chains, branching fleets and busy pairs, or at the very edge of range.
-  Nothing bounds the wait in general.
+  In sea/relays.tests, nor does one below generated long loops or like ovals. No bound is proved.
 - Two loops that touch relay a reading, even if their laps take the same time, and a recall ends
-  however busy the buoy is. Both are tried on generated fleets. But long loops of about the same
-  length can take hours to relay one, which is a bug that REVIEWS.md describes.
+  however busy the buoy is. Both are tried on generated fleets.
 - The picture. Plain tests look at what's sketched and shaded, and page tests read the GPU's
   pixels. Both look for each of the eleven discoveries by its colors and place, but not its shape.
 - The panels, and the controls: taps, drags, the wheel, a pinch, the keys and the buttons. A test
   can only turn the wheel at the middle of the window. The keys are compared with a pointer, and the
   panels are measured in six sizes of window. Taps on names are aimed where the browser drew them.
+  A finger's tap is compared with a mouse's click, by Chromium's touch emulation.
 
 It has only been run on Chromium's software GPU, so its frame rate on a real one isn't known.
 
@@ -174,7 +200,7 @@ It has only been run on Chromium's software GPU, so its frame rate on a real one
 - A meeting with the buoy counts once a craft has reached its loop or station, or has been recalled.
   Being launched doesn't, and nor does passing the buoy on the way out.
 - Range goes by places rounded to 12 m, and so do links and gaps. Where a loop only grazes the range
-  of the buoy or a station, its submersible stops there until the next beat, so as not to slip by.
+  of the buoy or a station, its submersible stops there for four beats, so as not to slip by.
 - A loop or a station's ring is solid if it's linked, dashed if it's weakly linked and dotted if
   it's cut off, and names are marked ≈ or ×. Every gap is drawn in red, the picked craft's boldly.
 - Following one of a craft's copies closes its panel, and so ends a wait for its order. Hiding the
@@ -196,6 +222,13 @@ It has only been run on Chromium's software GPU, so its frame rate on a real one
 - A submersible changes its pace after each minute without a trade, so that two whose loops touch
   don't keep missing each other. However busy it is, it also does so each minute while its sighting
   is two minutes old or more. With none, it goes by the age of the expedition.
+- A submersible whose loop doesn't reach the buoy also waits where another loop joins its own, if
+  its sighting could be 90 seconds old by its next lap. It goes on three seconds after the other has
+  come in range. Nobody waits at a weak join.
+- If a loop that joins its own reaches the buoy, it waits only for that one, or the shortest such.
+  Otherwise it tries each join in turn, and gives up after two minutes if it has another. It knows
+  where those loops lie, as it does the stations that it grazes, but isn't told its state or route.
+- A submersible slows to 30% of its pace while it trades, or to half on a loop of over 30 km.
 - A recalled submersible takes copies on its way up, but none once it has docked at the buoy.
 - Range is 960 m, and rock doesn't block it. An instrument reads the patches within 1,800 m, over
   and over. Old patches fade a little, but never go back to gray.
@@ -214,7 +247,8 @@ It has only been run on Chromium's software GPU, so its frame rate on a real one
 ## The code
 
 In site/src, rules/ has the proved rules, sea/ the simulation, picture/ the drawing, and page/ the
-controls. Start with rules/network.stet and sea/expedition.stet. Links are in sea/linkage.stet.
+controls. Start with rules/network.stet and sea/expedition.stet. Links are in sea/linkage.stet,
+and the places where submersibles wait are in sea/joins.stet.
 
 The page uses Stet's look, icons, toasts, dialog, gestures, shortcuts and zoom buttons. It leaves
 out the `Zoomable` frame, where a drag pans instead of drawing, and the shortcuts' help sheet, since

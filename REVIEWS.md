@@ -1,5 +1,7 @@
 # Reviews
 
+Five of the six bugs below have since been mended. Undo's jump on an upright tablet is still open.
+
 ## 2027-01-09, after Undo and taps on names
 
 Three bugs, none of them in SPEC.md's rules on permits, memory or word. Each was seen on the page,
