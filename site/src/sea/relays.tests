@@ -197,6 +197,32 @@ test "an instrument at the end of any chain of like ovals is heard, however they
   expect longest_silence_along_a_chain(each(0..30), 60) < ten_minutes
 }
 
+// Long coils that lead nowhere hang from the last of three ovals, which only just join.
+fn longest_silence_among_dead_ends(seed: Int, minutes: Int) -> Int {
+  var rng = random.new(seed)
+  var loops = List.filled_by(3, k => opening.oval(vec2(830, F32(180 + k * 267)), vec2(50, 125), 0))
+  for _ in 0..5 + rng.below(5) {
+    side: F32 = if rng.chance(0.5) { 1 } else { -1 }
+    y = between(edit rng, 640, 680)
+    center = vec2(830 + side * 190, y - 40)
+    coil = List.filled_by(
+      12 * (16 + rng.below(5)),
+      k => center + direction(F32(k) / 12 * tau) * vec2(45, 25),
+    )
+    spike = [F32(60), 30, 60].map(out => vec2(830 + side * out, y + 60))
+    loops.push(loop_through(coil + spike))
+  }
+
+  var sea = launched_anyhow(edit rng, loops)
+  expect linkage.links_of(sea.fleet).all((_, link) => link.state() == :linked)
+  longest_silence(edit sea, [vec2(835, 864)], minutes)
+}
+
+test "an instrument below a chain of ovals is heard, though long dead ends join the chain" {
+  set_time_limit(120s)
+  expect longest_silence_among_dead_ends(each(5, 19, 58, 73), 120) < ten_minutes
+}
+
 // The upper submersible has something to trade all the way round, which slows it down.
 fn longest_silence_below_a_crowded_coil(seed: Int, minutes: Int) -> Int {
   var rng = random.new(seed)
