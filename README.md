@@ -31,8 +31,8 @@ starts again from the opening fleet.
 
 An instrument never goes ten minutes without a delivery if it's linked through one or two loops of
 up to 50 km each, or through a chain of like ovals, about 1.2 km wide and 3 km tall. That holds
-whatever the order and timing of the launches. No time is promised for a weak join, a crowded loop
-that barely reaches the buoy, or a longer chain of very long loops.
+whatever the order and timing of the launches, and is tested but not proved. No time is promised for
+a weak join, a crowded loop that barely reaches the buoy, or a longer chain of very long loops.
 
 These waits between deliveries were measured in the expedition's time, over two hours of each fleet.
 
@@ -42,6 +42,7 @@ These waits between deliveries were measured in the expedition's time, over two 
 | The same, with up to 10 more loops and 16 instruments | 100 | 5 min 58 s | yes |
 | Two long loops, with 12 instruments crowding the upper one | 50 | 6 min 41 s | yes |
 | A winding chain of 3 to 12 like ovals | 1,000 | 5 min 21 s | yes |
+| Three ovals, with up to 9 long dead ends joined on | 100 | 5 min 31 s | yes |
 | Two ovals that join weakly, 600 m apart | 100 | 77 min | no |
 | Two long loops 600 m apart, or two ovals 960 m apart | 140 | all of the two hours | no |
 | 16 instruments on a long loop that barely reaches the buoy | 40 | 8 min 31 s | no |
@@ -226,8 +227,9 @@ It has only been run on Chromium's software GPU, so its frame rate on a real one
   its sighting could be 90 seconds old by its next lap. It goes on three seconds after the other has
   come in range. Nobody waits at a weak join.
 - If a loop that joins its own reaches the buoy, it waits only for that one, or the shortest such.
-  Otherwise it tries each join in turn, and gives up after two minutes if it has another. It knows
-  where those loops lie, as it does the stations that it grazes, but isn't told its state or route.
+  Otherwise it tries each join in turn, and gives up after two minutes if it has another. Before
+  each loop of over 10 km, it tries all the shorter ones again. It knows where those loops lie, as
+  it does the stations that it grazes, but isn't told its state or route.
 - A submersible slows to 30% of its pace while it trades, or to half on a loop of over 30 km.
 - A recalled submersible takes copies on its way up, but none once it has docked at the buoy.
 - Range is 960 m, and rock doesn't block it. An instrument reads the patches within 1,800 m, over

@@ -7,12 +7,13 @@ import ./outline { Outline }
 import ./path { Path }
 import ./trench
 
+const long_loop: F32 = 10_000 / trench.meters_per_unit
+
 data Loop { id: CarrierId, patrol: Path, outline: Outline, reaches_the_buoy: Bool }
 
-// Each submersible's joins.
+// Each submersible's joins, in the order of its waits. Shorter loops come first.
 pub fn of_fleet(fleet: [Craft]) -> Map<CarrierId, List<Join>> {
-  loops = fleet.filter_map(loop_of)
-    .sorted_by(other => (not other.reaches_the_buoy, other.patrol.points.size))
+  loops = fleet.filter_map(loop_of).sorted_by(other => other.patrol.points.size)
   Map.of(loops, ours => (ours.id, ours.joins(loops)))
 }
 
@@ -24,18 +25,20 @@ fn loop_of(craft: Craft) -> Loop? {
   Loop { id: craft.id, patrol, outline: shape, reaches_the_buoy }
 }
 
-// One that goes to the buoy waits for nobody, so it's sure to come. The shortest such loop is then
-// the only join that's needed, and `loops` has those first.
 fn Loop.joins(self, loops: [Loop]) -> List<Join> {
-  var found = List<Join>()
-  if @reaches_the_buoy { return found }
+  if @reaches_the_buoy { return [] }
+  var quick = List<Join>(), slow = List<Join>()
   for other in loops {
     if other.id == @id { continue }
-    found.push(@join_with(other) else continue)
-    if other.reaches_the_buoy { break }
+    join = @join_with(other) else continue
+
+    // One that goes to the buoy waits for nobody, so it's sure to come. No other is needed.
+    if other.reaches_the_buoy { return [join] }
+    if other.patrol.length() > long_loop { slow.push(join) } else { quick.push(join) }
   }
 
-  found
+  // Several long waits in a row would hold up a chain of short loops.
+  if slow.is_empty() { quick } else { slow.flat_map(join => quick + [join]) }
 }
 
 // Loops may cross in several places, and two that wait for each other have to choose the same one.
