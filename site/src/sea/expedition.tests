@@ -261,12 +261,18 @@ test "two submersibles on one loop drift apart, and each slows down while it tra
   expect (sea.fleet[0].at - sea.fleet[1].at).length() > 20
 
   _ = sea.drop_instrument(vec2(950, 400))
-  var slowest: F32 = 99
-  for _ in 0..60 {
-    before = copy sea.fleet[0]
-    _ = sea.advance(1)
-    if before.pause is not none or sea.fleet[0].pause is not none { continue }
-    slowest = min(slowest, (sea.fleet[0].at - before.at).length())
+  var track = List<Craft>(), slowest: F32 = 99
+  for _ in 0..60 * 8 {
+    _ = sea.advance(0.125)
+    track.push(copy sea.fleet[0])
+  }
+
+  // A second may begin on any beat, since a burst of trades is over within two seconds.
+  for start in 0..track.size - 8 {
+    second = track[start..start + 9]
+    if second.all(craft => craft.pause is none) {
+      slowest = min(slowest, (second[8].at - second[0].at).length())
+    }
   }
 
   expect 15 < slowest < 35
