@@ -1,6 +1,7 @@
 import math { tau }
 import shading { Vec2, direction, srgb, vec2 }
 import test_tabs { BrowserTab, css, open_blank_tab, wait }
+import ./page/helpers { canvas, draw_loop, open_playing, place_of_craft, point_at_place, tap_place }
 import ./page/lens
 import ./picture/plankton { Plankton }
 import ./picture/sketch { is_like }
@@ -24,18 +25,11 @@ fn twin() -> Expedition {
   sea
 }
 
-fn open_trench() -> BrowserTab {
-  tab = open_blank_tab()
-  tab.add_gpu()
-  tab.resize(960, 600)
-  tab.visit("/")
-  wait(50ms)
-  tab
-}
+fn open_drawn() -> BrowserTab { open_playing(960, 600, is_drawn: true) }
 
 fn color_at(tab: BrowserTab, place: Vec2, through: lens.Lens = test_lens) -> (Int, Int, Int) {
   at = through.to_window(place).to_f64()
-  color = tab.color_at(css("canvas"), at.x, at.y)
+  color = tab.color_at(canvas, at.x, at.y)
   (Int(color.r), Int(color.g), Int(color.b))
 }
 
@@ -46,7 +40,7 @@ fn is_gray(tab: BrowserTab, place: Vec2) -> Bool {
 
 test "the first screen has a partly colored chart, the buoy, instruments and submersibles" {
   set_time_limit(480s)
-  tab = open_trench()
+  tab = open_drawn()
   expect is_gray(tab, vec2(1300, 300))
   water = color_at(tab, vec2(730, 170))
   expect water.2 > water.0 + 60
@@ -57,18 +51,6 @@ test "the first screen has a partly colored chart, the buoy, instruments and sub
 
   hull = color_at(tab, twin().place_of(minnow))
   expect hull.0 > 240 and hull.1 > 190 and hull.2 < 130
-}
-
-fn point_at(tab: BrowserTab, place: Vec2) {
-  at = test_lens.to_window(place).to_f64()
-  tab.point_at(css("canvas"), at.x, at.y)
-}
-
-fn touch(tab: BrowserTab, places: [Vec2]) {
-  point_at(tab, places[0])
-  tab.pointer_down()
-  for place in places[1..] { point_at(tab, place) }
-  tab.pointer_up()
 }
 
 // Drawing is slow in a test, so only the last frame is drawn.
@@ -82,23 +64,23 @@ fn let_pass(tab: BrowserTab, time: Duration) {
 
 test "a tap drops an instrument, whose patch stays gray until a drawn loop fetches its readings" {
   set_time_limit(480s)
-  tab = open_trench()
+  tab = open_drawn()
   (station, beside) = (vec2(1280, 420), vec2(1350, 385))
-  touch(tab, [station])
+  tap_place(tab, station)
   tab.click("8×")
   let_pass(tab, 4s)
   expect color_at(tab, station).1 > 240
   expect is_gray(tab, beside)
 
-  touch(tab, [vec2(1250, 400), vec2(1000, 300), vec2(800, 60), vec2(1100, 150)])
+  draw_loop(tab, [vec2(1250, 400), vec2(1000, 300), vec2(800, 60), vec2(1100, 150)])
   let_pass(tab, 12s)
   expect not is_gray(tab, beside)
 }
 
 test "a loop that's too small is explained, and pausing stops the news" {
   set_time_limit(480s)
-  tab = open_trench()
-  touch(tab, [vec2(1200, 200), vec2(1230, 200)])
+  tab = open_drawn()
+  draw_loop(tab, [vec2(1200, 200), vec2(1230, 200)])
   expect tab.is_visible("That loop is too small to patrol.")
   tab.click("Pause")
   totals = tab.texts(css(".totals"))
@@ -124,7 +106,7 @@ test "before the first frame, the inspector agrees that readings are on the way"
 
 test "a wonder is hidden until it's charted, and then it's drawn and makes the news" {
   set_time_limit(480s)
-  tab = open_trench()
+  tab = open_drawn()
   mantle = vec2(1040, 440)
   expect is_gray(tab, mantle)
   expect tab.is_visible("3 of 11 discoveries") and tab.count(css(".rumor")) == 8
@@ -132,8 +114,8 @@ test "a wonder is hidden until it's charted, and then it's drawn and makes the n
     "Each ? hides another. Drop an instrument there, and link it to the buoy with loops that touch.",
   ]
 
-  touch(tab, [vec2(1000, 380)])
-  touch(tab, [vec2(980, 330), vec2(800, 50)])
+  tap_place(tab, vec2(1000, 380))
+  draw_loop(tab, [vec2(980, 330), vec2(800, 50)])
   tab.click("8×")
   let_pass(tab, 10s)
   (red, green, _) = color_at(tab, mantle)
@@ -152,7 +134,7 @@ fn shows(tab: BrowserTab, wonder: Wonder) -> Bool {
 
 test "all eleven discoveries can be found, and each is then in the picture" {
   set_time_limit(480s)
-  tab = open_trench()
+  tab = open_drawn()
   expect Wonder.all.filter(wonder => shows(tab, wonder)) == [:sardines, :whale, :corals]
 
   // These are by the question marks, but clear of the panels and of the opening fleet.
@@ -169,12 +151,12 @@ test "all eleven discoveries can be found, and each is then in the picture" {
   tab.set_gpu_drawing(false)
   tab.set_frame_rate(4)
   tab.click("8×")
-  for station in stations { touch(tab, [station]) }
+  for station in stations { tap_place(tab, station) }
   wait(4s)
 
   // Each takes its readings up. So does the third instrument, whose glow would hide the tube worms.
   for station in stations + [vec2(610, 610)] {
-    touch(tab, [station])
+    tap_place(tab, station)
     tab.click("Recall")
   }
 
@@ -186,14 +168,14 @@ test "all eleven discoveries can be found, and each is then in the picture" {
 
 test "a craft's copy can be followed, with eight permits on show, and the craft recalled" {
   set_time_limit(480s)
-  tab = open_trench()
+  tab = open_drawn()
   expect tab.count(css(".permit")) == 8
-  touch(tab, [vec2(610, 610)])
+  tap_place(tab, vec2(610, 610))
   expect tab.is_visible("Instrument 3 holds 10 of 10 copies")
   tab.click(css(".memory button:first-child"))
   expect tab.has_text(css(".inspector ul"), "Instrument 3") and tab.count(css(".permit")) == 8
 
-  touch(tab, [vec2(610, 610)])
+  tap_place(tab, vec2(610, 610))
   tab.click("Recall")
   expect tab.is_visible("Taking its copies home to the buoy.")
   expect tab.texts(css(".name")).has("3")
@@ -205,7 +187,7 @@ test "a craft's copy can be followed, with eight permits on show, and the craft 
 
 test "copies glow around their carrier, loops are drawn, and the totals are right" {
   set_time_limit(480s)
-  tab = open_trench()
+  tab = open_drawn()
   sea = twin()
   var motes = Plankton()
   motes.advance(sea, [], 0)
@@ -222,15 +204,15 @@ test "copies glow around their carrier, loops are drawn, and the totals are righ
 
 test "a paused chart draws the gap to a station that's cut off at once" {
   set_time_limit(480s)
-  tab = open_trench()
+  tab = open_drawn()
   tab.click("Pause")
   in_the_gap = vec2(1216, 230.8)
   expect is_gray(tab, in_the_gap)
 
   // Without Minnow no loop is linked, so the gap runs from the new station to the buoy.
-  touch(tab, [twin().place_of(minnow)])
+  tap_place(tab, twin().place_of(minnow))
   tab.click("Recall")
-  touch(tab, [vec2(1320, 280)])
+  tap_place(tab, vec2(1320, 280))
   wait(50ms)
   (red, _, blue) = color_at(tab, in_the_gap)
   expect red > blue + 40
@@ -238,11 +220,11 @@ test "a paused chart draws the gap to a station that's cut off at once" {
 
 test "after an undo, a paused chart at once loses the loop and draws the gap that it left" {
   set_time_limit(480s)
-  tab = open_trench()
+  tab = open_drawn()
   tab.click("Pause")
   (on_the_loop, in_the_gap) = (vec2(1200, 90), vec2(1230, 138.6))
-  touch(tab, [vec2(1300, 140)])
-  touch(tab, [vec2(900, 90), vec2(1330, 90)])
+  tap_place(tab, vec2(1300, 140))
+  draw_loop(tab, [vec2(900, 90), vec2(1330, 90)])
   wait(50ms)
   expect not is_gray(tab, on_the_loop) and is_gray(tab, in_the_gap)
 
@@ -260,7 +242,7 @@ test "word of a delivery flashes gold where it's heard" {
   }
 
   // This catches the spark as it comes in from Minnow, since Limpet's pale hull would outshine it.
-  tab = open_trench()
+  tab = open_drawn()
   let_pass(tab, delay - 250ms)
   tab.click("Pause")
   (red, _, blue) = color_at(tab, sea.place_of(limpet).mix(sea.place_of(minnow), 0.25))
@@ -269,10 +251,10 @@ test "word of a delivery flashes gold where it's heard" {
 
 test "a loop shows while it's being drawn, and the expedition outlives its GPU" {
   set_time_limit(480s)
-  tab = open_trench()
-  point_at(tab, vec2(1200, 80))
+  tab = open_drawn()
+  point_at_place(tab, vec2(1200, 80))
   tab.pointer_down()
-  point_at(tab, vec2(1500, 80))
+  point_at_place(tab, vec2(1500, 80))
   wait(50ms)
   expect color_at(tab, vec2(1400, 80)).0 > 180
   tab.pointer_up()
@@ -284,7 +266,7 @@ test "a loop shows while it's being drawn, and the expedition outlives its GPU" 
 
 test "a zoom enlarges the fleet and the ink together, and a phone starts closer" {
   set_time_limit(480s)
-  tab = open_trench()
+  tab = open_drawn()
   tab.click("Zoom in")
   wait(50ms)
   closer = lens.Lens { ..test_lens, zoom: 2 }
@@ -312,12 +294,12 @@ fn ring_strength(tab: BrowserTab, center: Vec2, radius: F32) -> Int {
 
 test "the pointer shows an instrument's reach, or the range of the craft that's under it" {
   set_time_limit(480s)
-  tab = open_trench()
+  tab = open_drawn()
   (open_water, instrument) = (vec2(1200, 250), vec2(610, 610))
-  point_at(tab, open_water)
+  point_at_place(tab, open_water)
   wait(20ms)
   expect ring_strength(tab, open_water, 150) > 15 and ring_strength(tab, instrument, 80) < 10
-  point_at(tab, instrument)
+  point_at_place(tab, instrument)
   wait(20ms)
   expect ring_strength(tab, open_water, 150) < 10 and ring_strength(tab, instrument, 80) > 15
 
@@ -325,7 +307,7 @@ test "the pointer shows an instrument's reach, or the range of the craft that's 
   tab.hover("3×")
   wait(20ms)
   expect ring_strength(tab, instrument, 80) < 10
-  touch(tab, [instrument])
+  tap_place(tab, instrument)
   tab.hover("3×")
   wait(20ms)
   expect ring_strength(tab, instrument, 80) > 15
@@ -333,22 +315,22 @@ test "the pointer shows an instrument's reach, or the range of the craft that's 
 
 test "after a pan, the ring is round the place that's under the pointer now" {
   set_time_limit(480s)
-  tab = open_trench()
+  tab = open_drawn()
   tab.set_gpu_drawing(false)
   tab.click("Zoom in")
-  tab.point_at(css("canvas"), 600.0, 200.0)
-  for _ in 0..3 { tab.press_in(css("canvas"), "right") }
+  tab.point_at(canvas, 600.0, 200.0)
+  for _ in 0..3 { tab.press_in(canvas, "right") }
   tab.set_gpu_drawing(true)
   wait(50ms)
 
   // The ring's radius is 159 pixels at this zoom.
-  blue = List.filled_by(12, k => Int(tab.color_at(css("canvas"), F64(757 + k), 200.0).b))
+  blue = List.filled_by(12, k => Int(tab.color_at(canvas, F64(757 + k), 200.0).b))
   expect blue[..5].any(on_the_ring => on_the_ring > blue[11] + 15)
 }
 
 test "the crosshair shows an instrument's reach, and then the loop that it's laying" {
   set_time_limit(480s)
-  tab = open_trench()
+  tab = open_drawn()
   for key in ["tab"] + List.filled(10, "d") { tab.press(key) }
   wait(20ms)
   expect ring_strength(tab, test_lens.to_trench(630.0, 300.0), 150) > 15
@@ -360,17 +342,17 @@ test "the crosshair shows an instrument's reach, and then the loop that it's lay
 
 test "a craft's memory lists each copy's permits, and 3× runs three times as fast" {
   set_time_limit(480s)
-  tab = open_trench()
+  tab = open_drawn()
   tab.set_gpu_drawing(false)
   sea = twin()
-  touch(tab, [sea.place_of(limpet)])
+  tap_place(tab, sea.place_of(limpet))
   copies = sea.network.carriers[limpet].copies
   expect tab.texts(css(".memory button")) == copies.keys().sorted().map(id => "{copies[id]}")
   expect tab.count(css(".memory > *")) == 24
 
   // Limpet's loop doesn't reach the buoy, but Minnow's does.
   expect tab.is_visible("Has never met the buoy.")
-  touch(tab, [sea.place_of(minnow)])
+  tap_place(tab, sea.place_of(minnow))
   expect tab.is_visible("Met the buoy 8 s ago.")
   tab.set_frame_rate(4)
   tab.click("3×")
@@ -380,7 +362,7 @@ test "a craft's memory lists each copy's permits, and 3× runs three times as fa
 
 test "the copy that's picked is followed in the panel, and ringed in the picture" {
   set_time_limit(480s)
-  tab = open_trench()
+  tab = open_drawn()
   tab.click("Pause")
   sea = twin()
   reading = sea.network.carriers[third_instrument].copies.keys().min() else panic("it's full")
@@ -390,7 +372,7 @@ test "the copy that's picked is followed in the panel, and ringed in the picture
   around = List.filled_by(24, k => mote + direction(F32(k) * tau / 24) * 11)
   expect around.count(at => color_at(tab, at).0 > 150) < 6
 
-  touch(tab, [vec2(610, 610)])
+  tap_place(tab, vec2(610, 610))
   tab.click("Follow reading {reading}")
   wait(50ms)
   expect around.count(at => color_at(tab, at).0 > 150) > 18
@@ -402,7 +384,7 @@ test "the copy that's picked is followed in the panel, and ringed in the picture
 
 test "the latest headline comes first, and a hidden tab's expedition waits" {
   set_time_limit(480s)
-  tab = open_trench()
+  tab = open_drawn()
   tab.set_gpu_drawing(false)
   expect tab.texts(css(".news li")) == [
     "Sardines wheel in the last of the light 1,260 m",
@@ -410,7 +392,7 @@ test "the latest headline comes first, and a hidden tab's expedition waits" {
     "A garden grows without the sun 4,800 m",
   ]
 
-  touch(tab, [twin().place_of(minnow)])
+  tap_place(tab, twin().place_of(minnow))
   tab.hide()
   wait(60s)
   tab.show()
@@ -418,19 +400,8 @@ test "the latest headline comes first, and a hidden tab's expedition waits" {
   expect tab.is_visible("Met the buoy 8 s ago.")
 }
 
-// The world only moves if there's a GPU, but these tests have no need of its pictures.
-fn open_undrawn() -> BrowserTab {
-  tab = open_blank_tab()
-  tab.add_gpu()
-  tab.set_gpu_drawing(false)
-  tab.resize(960, 600)
-  tab.visit("/")
-  wait(50ms)
-  tab
-}
-
 fn hold_down(tab: BrowserTab, place: Vec2, time: Duration) {
-  point_at(tab, place)
+  point_at_place(tab, place)
   tab.pointer_down()
   wait(time)
   tab.pointer_up()
@@ -438,23 +409,17 @@ fn hold_down(tab: BrowserTab, place: Vec2, time: Duration) {
 
 test "an ordinary click on a submersible picks it at 8×" {
   set_time_limit(480s)
-  tab = open_undrawn()
+  tab = open_playing(960, 600)
   tab.click("8×")
   hold_down(tab, twin().place_of(minnow), 150ms)
   expect tab.count(css(".name")) == 7
   expect tab.has_text(css(".inspector h2"), "Minnow holds")
 }
 
-// A craft's name is drawn 30 below it.
-fn seen_at(tab: BrowserTab, name: Str) -> Vec2 {
-  box = tab.bounding_box(css(".name", text: name))
-  test_lens.to_trench(box.x + box.width / 2.0, box.y + box.height / 2.0) - vec2(0, 30)
-}
-
 test "a tap is on whatever was there when it began, at any speed and however long it's held" {
   set_time_limit(480s)
   speed = each(1, 3, 8)
-  tab = open_undrawn()
+  tab = open_playing(960, 600)
   tab.click("{speed}×")
   var later = twin()
   _ = later.advance(2)
@@ -463,7 +428,7 @@ test "a tap is on whatever was there when it began, at any speed and however lon
 
   for time in [0ms, 100ms, 700ms] {
     for name in ["Minnow", "Pipit", "Limpet"] {
-      hold_down(tab, seen_at(tab, name), time)
+      hold_down(tab, place_of_craft(tab, name), time)
       expect tab.has_text(css(".inspector h2"), "{name} holds") and tab.count(css(".name")) == 8
     }
   }

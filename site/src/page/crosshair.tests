@@ -1,6 +1,7 @@
 import random
 import shading { Vec2, vec2 }
-import test_tabs { BrowserTab, css, open_blank_tab, open_tab, wait }
+import test_tabs { BrowserTab, css, open_tab, wait }
+import ./helpers { canvas, drag, forecast, open_paused, press_all }
 
 with test_tabs
 
@@ -10,26 +11,8 @@ data Place { across: Int, down: Int }
 // One place is a tap, and more are the corners of a loop.
 type Gesture = List<Place>
 
-fn open_paused(is_zoomed: Bool) -> BrowserTab {
-  tab = open_blank_tab()
-  tab.add_gpu()
-  tab.set_gpu_drawing(false)
-  tab.set_frame_rate(4)
-  tab.resize(960, 600)
-  tab.visit("/")
-  tab.click("Pause")
-  wait(500ms)
-  if is_zoomed { tab.click("Zoom in") }
-  tab
-}
-
 fn point(tab: BrowserTab, gesture: Gesture) {
-  for k, place in gesture {
-    tab.point_at(css("canvas"), F64(480 + place.across * 15), F64(300 + place.down * 15))
-    if k == 0 { tab.pointer_down() }
-  }
-
-  tab.pointer_up()
+  drag(tab, gesture.map(place => (F64(480 + place.across * 15), F64(300 + place.down * 15))))
 }
 
 fn type_in(tab: BrowserTab, gesture: Gesture, edit at: Place) {
@@ -52,7 +35,11 @@ fn fleet_on(tab: BrowserTab) -> List<Vec2> {
 test "whatever a pointer does to the fleet, the keys can do too" {
   set_time_limit(480s)
   is_zoomed = each(false, true)
-  (pointed, typed) = (open_paused(is_zoomed), open_paused(is_zoomed))
+  (pointed, typed) = (open_paused(width: 960, height: 600), open_paused(width: 960, height: 600))
+  for tab in [pointed, typed] {
+    if is_zoomed { tab.click("Zoom in") }
+  }
+
   var rng = random.new(if is_zoomed { 1 } else { 2 })
   var gestures = List.filled_by(4, k => List.filled_by(k + 1, _ => Place {
     across: rng.below(17) - 8,
@@ -105,7 +92,7 @@ test "the crosshair shows for the keyboard alone, and no key acts while it's hid
 
 test "a loop that's half drawn outlasts a visit to the buttons, but not Escape" {
   tab = open_tab("/")
-  for key in "tab space w w w w w w tab shift+tab".words() { tab.press(key) }
+  press_all(tab, "tab space w w w w w w tab shift+tab")
   expect tab.is_visible("Space lays a corner. Enter launches. Esc cancels.")
   tab.press("escape")
   expect tab.is_visible(aiming_hint)
@@ -131,13 +118,13 @@ test "the crosshair stops at the edge of the window" {
 test "the crosshair says how an instrument or its loop would be linked" {
   tab = open_tab("/")
   for key in ["tab"] + List.filled(10, "d") { tab.press(key) }
-  expect tab.texts(css(".forecast")) == ["Would be cut off"]
+  expect forecast(tab) == ["Would be cut off"]
 
   // The line stops about 550 m short of Limpet's loop, and then crosses it.
   for key in ["space"] + List.filled(10, "a") { tab.press(key) }
-  expect tab.texts(css(".forecast")) == ["Would be weakly linked"]
+  expect forecast(tab) == ["Would be weakly linked"]
   for _ in 0..3 { tab.press("a") }
-  expect tab.texts(css(".forecast")) == ["Would be linked"]
+  expect forecast(tab) == ["Would be linked"]
 }
 
 test "a mouse that moves takes over from the crosshair, but not from a loop that's half laid" {
@@ -145,8 +132,7 @@ test "a mouse that moves takes over from the crosshair, but not from a loop that
   is_laying = each(false, true)
   tab.press("tab")
   if is_laying { tab.press("space") }
-  tab.point_at(css("canvas"), 1000.0, 200.0)
+  tab.point_at(canvas, 1000.0, 200.0)
   expect tab.count(css(".crosshair")) == if is_laying { 1 } else { 0 }
-  expect tab.texts(css(".forecast"))
-    == [if is_laying { "Too small so far" } else { "Would be cut off" }]
+  expect forecast(tab) == [if is_laying { "Too small so far" } else { "Would be cut off" }]
 }

@@ -1,23 +1,23 @@
 // A finger's tap ends with a click, which the browser aims at whatever is there by then.
-import test_tabs { BoundingBox, BrowserTab, css, wait }
-import ./panels { open_sized, tap }
+import test_tabs { BrowserTab, css, wait }
+import ./helpers { box_of_name, canvas, middle_of, open_playing, tap }
 
 with test_tabs
 
-fn touch(tab: BrowserTab, x: F64, y: F64) {
-  tab.finger_down(css("canvas"), x, y)
+fn tap_with_finger(tab: BrowserTab, x: F64, y: F64) {
+  tab.finger_down(canvas, x, y)
   tab.finger_up()
 }
 
 test "a tap on an instrument opens its panel under the finger, and only the next tap presses it" {
   set_time_limit(480s)
   (x, y) = each((455.0, 210.0), (400.0, 215.0))
-  tab = open_sized(667, 375)
+  tab = open_playing(667, 375)
   tab.set_frame_rate(4)
   tab.tap("Hide the panels")
-  touch(tab, x, y)
+  tap_with_finger(tab, x, y)
   wait(8s)
-  touch(tab, x, y)
+  tap_with_finger(tab, x, y)
   expect tab.has_text(css(".inspector h2"), "Instrument 5 holds")
   expect tab.count(css(".route")) == 1 and tab.is_enabled("Undo")
   expect not tab.has_text(css("body"), "Waiting for")
@@ -26,18 +26,16 @@ test "a tap on an instrument opens its panel under the finger, and only the next
   expect tab.is_visible("Taking its copies home to the buoy.")
 }
 
-fn middle(box: BoundingBox) -> (F64, F64) { (box.x + box.width / 2.0, box.y + box.height / 2.0) }
-
 // Puts the panels away, and pans until the name is at that place in the window.
 fn bring_name_to(tab: BrowserTab, name: Str, x: F64, y: F64) {
   tab.click("Hide the panels")
-  (name_x, name_y) = middle(tab.bounding_box(css(".name", text: name)))
+  (name_x, name_y) = middle_of(box_of_name(tab, name))
   tab.key_down("shift")
   for _ in 0..4 {
-    tab.point_at(css("canvas"), 200.0, 200.0)
+    tab.point_at(canvas, 200.0, 200.0)
     tab.pointer_down()
-    tab.point_at(css("canvas"), 220.0, 200.0)
-    tab.point_at(css("canvas"), 200.0 + (x - name_x) / 4.0, 200.0 + (y - name_y) / 4.0)
+    tab.point_at(canvas, 220.0, 200.0)
+    tab.point_at(canvas, 200.0 + (x - name_x) / 4.0, 200.0 + (y - name_y) / 4.0)
     tab.pointer_up()
   }
 
@@ -45,7 +43,7 @@ fn bring_name_to(tab: BrowserTab, name: Str, x: F64, y: F64) {
 }
 
 // The mouse is then moved off the chart, as a finger would be.
-fn click(tab: BrowserTab, x: F64, y: F64) {
+fn tap_and_leave(tab: BrowserTab, x: F64, y: F64) {
   tap(tab, x, y)
   tab.hover("Pause")
 }
@@ -53,29 +51,29 @@ fn click(tab: BrowserTab, x: F64, y: F64) {
 test "whichever button comes under it, a finger's tap does just what a mouse's click does" {
   set_time_limit(480s)
   (width, height, name) = each((667, 375, "Limpet"), (390, 750, "3"))
-  tab = open_sized(width, height)
+  tab = open_playing(width, height)
   tab.click("Pause")
   for _ in 0..3 { tab.click("Zoom in") }
   bring_name_to(tab, name, 200.0, 200.0)
-  click(tab, 200.0, 200.0)
+  tap_and_leave(tab, 200.0, 200.0)
   buttons = tab.bounding_boxes(css(".orders button, .memory button:first-child"))
   expect buttons.size == 4
-  for (x, y) in buttons.map(middle) {
+  for (x, y) in buttons.map(middle_of) {
     bring_name_to(tab, name, x, y)
-    click(tab, x, y)
+    tap_and_leave(tab, x, y)
     clicked = tab.screen()
     expect clicked.contains("{name} holds")
     tab.click("Close")
     tab.click("Hide the panels")
-    touch(tab, x, y)
+    tap_with_finger(tab, x, y)
     expect tab.screen() == clicked
   }
 }
 
 test "a finger's tap gives the chart the keyboard's focus" {
   set_time_limit(480s)
-  tab = open_sized(667, 375)
+  tab = open_playing(667, 375)
   tab.tap("Hide the panels")
-  touch(tab, 455.0, 210.0)
-  expect tab.is_focused(css("canvas"))
+  tap_with_finger(tab, 455.0, 210.0)
+  expect tab.is_focused(canvas)
 }

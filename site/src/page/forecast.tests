@@ -1,17 +1,15 @@
 // What the page says of an aim or a loop, as the view changes under a pointer that's at rest.
 import test_tabs { BrowserTab, css, open_tab, wait }
-import ./plans { fleet, open_paused }
+import ./helpers { begin_drag, box_of_name, canvas, fleet, forecast, middle_of, open_paused }
 
 with test_tabs
-
-const canvas = css("canvas")
 
 // Returns what the page says, once it has checked that the words are just above that place.
 fn words_above(tab: BrowserTab, x: F64, y: F64) -> Text {
   box = tab.bounding_box(css(".forecast"))
   expect (box.x + box.width / 2.0 - x).abs() < 1.0
   expect (box.y + box.height / 2.0 - (y - 48.0)).abs() < 1.0
-  tab.texts(css(".forecast")).join("")
+  forecast(tab).join("")
 }
 
 test "after a pan by the arrow keys, the page says how a click would be linked" {
@@ -77,9 +75,7 @@ test "however the view changes, the words stay above the pointer, and letting go
 test "while a press is held, the page goes on showing what it will do, as craft come and go" {
   set_time_limit(480s)
   tab = open_paused()
-  name = tab.bounding_box(css(".name", text: "Limpet"))
-  tab.point_at(canvas, name.x + name.width / 2.0, name.y + name.height / 2.0)
-  tab.pointer_down()
+  begin_drag(tab, [middle_of(box_of_name(tab, "Limpet"))])
   tab.press_in("1×", "enter")
   wait(4s)
   expect tab.count(css(".forecast")) == 0

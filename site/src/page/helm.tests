@@ -1,18 +1,17 @@
 // These need no GPU, since the lettering on the chart shows where the view has gone.
 import test_tabs { BrowserTab, css, open_tab }
+import ./helpers { begin_drag, canvas, drag, fleet, forecast, middle_of, press_all, tap }
 
 with test_tabs
 
-const canvas = css("canvas")
-const middle = vec2(640, 400)
+const window_middle = vec2(640, 400)
 
 // The question marks over the squid and the angler, in the window's pixels, before any zoom.
 const squid = vec2(788.7, 403.5)
 const angler = vec2(675.4, 509.7)
 
 fn middles(tab: BrowserTab, target: Str) -> List<Vec2> {
-  tab.bounding_boxes(target)
-    .map(box => vec2(F32(box.x + box.width / 2.0), F32(box.y + box.height / 2.0)))
+  tab.bounding_boxes(target).map(middle_of).map(((x, y)) => vec2(F32(x), F32(y)))
 }
 
 // Two marks are enough to say both where the view is and how far it's zoomed.
@@ -22,16 +21,7 @@ fn expect_view(tab: BrowserTab, squid_at: Vec2, zoom: F32) {
   expect (marks[4] - squid_at - (angler - squid) * zoom).length() < 1.5
 }
 
-fn zoomed(zoom: F32) -> Vec2 { middle + (squid - middle) * zoom }
-
-fn fleet_size(tab: BrowserTab) -> Int { tab.count(css(".name")) }
-
-fn drag(tab: BrowserTab, from: Vec2, to: Vec2) {
-  tab.point_at(canvas, F64(from.x), F64(from.y))
-  tab.pointer_down()
-  tab.point_at(canvas, F64(to.x), F64(to.y))
-  tab.pointer_up()
-}
+fn zoomed(zoom: F32) -> Vec2 { window_middle + (squid - window_middle) * zoom }
 
 // A test can only turn the wheel over the middle of the canvas.
 test "the wheel zooms from the whole trench to six times closer" {
@@ -68,7 +58,7 @@ test "two fingers pinch and pan, and neither drop an instrument nor draw a loop"
   tab.finger_up(finger: 1)
   tab.finger_up(finger: 2)
   expect_view(tab, pinched + vec2(30, -50), 4)
-  expect fleet_size(tab) == 7
+  expect fleet(tab).size == 7
 }
 
 test "one finger draws a loop, unless the touch is interrupted" {
@@ -82,7 +72,7 @@ test "one finger draws a loop, unless the touch is interrupted" {
   tab.pointer_down()
   tab.point_at(canvas, 1100.0, 200.0)
   tab.pointer_up()
-  expect fleet_size(tab) == 7
+  expect fleet(tab).size == 7
 
   tab.finger_down(canvas, 900.0, 200.0)
   tab.finger_move(canvas, 1100.0, 200.0)
@@ -121,10 +111,10 @@ test "the buttons zoom, and a drag with Shift pans instead of drawing" {
   closer = zoomed(2)
   expect_view(tab, closer, 2)
   tab.key_down("shift")
-  drag(tab, vec2(900, 200), vec2(1100, 260))
+  drag(tab, [(900.0, 200.0), (1100.0, 260.0)])
   tab.key_up("shift")
   expect_view(tab, closer + vec2(200, 60), 2)
-  expect fleet_size(tab) == 7
+  expect fleet(tab).size == 7
   tab.click("Show all")
   expect_view(tab, squid, 1)
 }
@@ -135,9 +125,7 @@ test "once zoomed, a tap picks the craft that's under it" {
 
   // The third instrument is now behind the headlines.
   tab.click("Hide the panels")
-  tab.point_at(canvas, 371.0, 648.0)
-  tab.pointer_down()
-  tab.pointer_up()
+  tap(tab, 371.0, 648.0)
   expect tab.is_visible("Instrument 3 holds 10 of 10 copies")
 }
 
@@ -145,7 +133,7 @@ test "a right click drops nothing" {
   tab = open_tab("/")
   tab.point_at(canvas, 900.0, 200.0)
   tab.right_click(canvas)
-  expect fleet_size(tab) == 7
+  expect fleet(tab).size == 7
 }
 
 test "the depths are marked where they are, and a craft's name is just below it" {
@@ -161,28 +149,23 @@ test "a seventeenth instrument and a thirteenth submersible are refused, with a 
   tab = open_tab("/")
   for k in 5..=17 {
     expect not tab.has_text(css("body"), "Every instrument")
-    drag(tab, vec2(F32(k) * 60, 250), vec2(F32(k) * 60, 250))
+    tap(tab, F64(k * 60), 250.0)
   }
 
   expect tab.is_visible("Every instrument is in the water. Tap one to recall it.")
   for _ in 4..=13 {
     expect not tab.has_text(css("body"), "Every submersible")
-    drag(tab, vec2(900, 200), vec2(1100, 200))
+    drag(tab, [(900.0, 200.0), (1100.0, 200.0)])
   }
 
   expect tab.is_visible("Every submersible is in the water. Tap one to recall it.")
-  expect fleet_size(tab) == 28
+  expect fleet(tab).size == 28
 }
 
-fn press_all(tab: BrowserTab, keys: Str) {
-  for key in keys.words() { tab.press(key) }
-}
-
-// The crosshair starts in the middle of the window, and moves 20 pixels at a time.
 test "the keys alone drop an instrument, draw a loop, and pick and recall a craft" {
   tab = open_tab("/")
   press_all(tab, "tab d d d d d enter")
-  expect fleet_size(tab) == 8
+  expect fleet(tab).size == 8
   expect (middles(tab, css(".name", text: "5"))[0].x - 740).abs() < 1.5
 
   press_all(tab, "space w w w w w space a a a a a enter")
@@ -201,7 +184,7 @@ test "the keys alone drop an instrument, draw a loop, and pick and recall a craf
 test "a finger that's down says how an instrument would be linked, until it's lifted" {
   tab = open_tab("/")
   tab.finger_down(canvas, 1000.0, 200.0)
-  expect tab.texts(css(".forecast")) == ["Would be cut off"]
+  expect forecast(tab) == ["Would be cut off"]
   tab.finger_up()
   expect tab.count(css(".forecast")) == 0 and tab.has_text(css(".totals"), "1 cut off")
 }
@@ -210,31 +193,22 @@ test "a finger that's down says how an instrument would be linked, until it's li
 
 const square = [(850.0, 200.0), (980.0, 200.0), (980.0, 320.0), (850.0, 320.0)]
 
-fn begin_square(tab: BrowserTab) {
-  for k, (x, y) in square {
-    tab.point_at(canvas, x, y)
-    if k == 0 { tab.pointer_down() }
-  }
-}
-
-fn forecast(tab: BrowserTab) -> List<Text> { tab.texts(css(".forecast")) }
-
 test "Escape abandons the loop that's being dragged, and the rest of the drag does nothing" {
   tab = open_tab("/")
   tab.click("Pause")
   is_zoomed = each(false, true)
   if is_zoomed { tab.click("Zoom in") }
-  begin_square(tab)
+  begin_drag(tab, square)
   expect forecast(tab).size == 1
   tab.press("escape")
   expect tab.count(css(".crosshair")) == 0 and forecast(tab) == []
   tab.point_at(canvas, 830.0, 300.0)
   expect forecast(tab) == []
   tab.pointer_up()
-  expect tab.count(css(".crosshair")) == 0 and fleet_size(tab) == 7 and tab.is_disabled("Undo")
+  expect tab.count(css(".crosshair")) == 0 and fleet(tab).size == 7 and tab.is_disabled("Undo")
   if is_zoomed { expect_view(tab, zoomed(2), 2) } else { expect_view(tab, squid, 1) }
 
-  begin_square(tab)
+  begin_drag(tab, square)
   tab.pointer_up()
   expect tab.texts(css(".name"))[7..] == ["Sprat"]
 }
@@ -248,7 +222,7 @@ test "whatever keys are pressed during a tap or a drag, letting go does just wha
     "w", "enter enter", "space space d", "tab shift+tab", "escape escape", "escape enter enter",
   ] {
     if is_drag {
-      begin_square(tab)
+      begin_drag(tab, square)
     } else {
       tab.point_at(canvas, 980.0, 320.0)
       tab.pointer_down()
@@ -257,10 +231,10 @@ test "whatever keys are pressed during a tap or a drag, letting go does just wha
     press_all(tab, keys)
     has_escape = keys.contains("escape")
     expect forecast(tab) == if has_escape { [] } else { ["Would be cut off"] }
-    expect tab.count(css(".crosshair")) == 0 and fleet_size(tab) == 7
+    expect tab.count(css(".crosshair")) == 0 and fleet(tab).size == 7
     tab.pointer_up()
     added = if has_escape { 0 } else { 1 }
-    expect fleet_size(tab) == 7 + added and tab.count(css(".name.cut_off")) == added
+    expect fleet(tab).size == 7 + added and tab.count(css(".name.cut_off")) == added
     tab.press("ctrl+z")
   }
 
@@ -278,5 +252,5 @@ test "Escape abandons a finger's loop too, and shows no crosshair if it's held p
   tab.finger_move(canvas, 1100.0, 300.0)
   tab.finger_up()
   tab.key_repeat("escape")
-  expect fleet_size(tab) == 7 and tab.count(css(".crosshair")) == 0
+  expect fleet(tab).size == 7 and tab.count(css(".crosshair")) == 0
 }

@@ -1,18 +1,7 @@
-import test_tabs { BoundingBox, BrowserTab, css, open_blank_tab, wait }
+import test_tabs { BoundingBox, BrowserTab, css }
+import ./helpers { box_of_name, canvas, fleet, open_playing, tap }
 
 with test_tabs
-
-// The chart is only fitted to the window if there's a GPU.
-pub fn open_sized(width: Int, height: Int) -> BrowserTab {
-  tab = open_blank_tab()
-  tab.add_gpu()
-  tab.set_gpu_drawing(false)
-  if width < 900 { tab.add_touch_screen() }
-  tab.resize(width, height)
-  tab.visit("/")
-  wait(50ms)
-  tab
-}
 
 fn overlap(a: BoundingBox, b: BoundingBox) -> Bool {
   a.x < b.x + b.width and b.x < a.x + a.width and a.y < b.y + b.height and b.y < a.y + a.height
@@ -26,23 +15,21 @@ fn count_under_panels(tab: BrowserTab, target: Str) -> Int {
 
 // Minnow has room for 24 copies, and its name is just below it.
 fn pick_minnow(tab: BrowserTab) {
-  name = tab.bounding_box(css(".name", text: "Minnow"))
-  tab.point_at(css("canvas"), name.x + name.width / 2.0, name.y)
-  tab.pointer_down()
-  tab.pointer_up()
+  name = box_of_name(tab, "Minnow")
+  tap(tab, name.x + name.width / 2.0, name.y)
   expect tab.has_text(css(".inspector h2"), "Minnow holds")
 }
 
 test "in a small window, the wreck's question mark can be got out from under the inspector" {
   set_time_limit(480s)
-  tab = open_sized(960, 600)
+  tab = open_playing(960, 600)
   tab.click("Hide the panels")
   expect count_under_panels(tab, css(".rumor")) == 0
 }
 
 test "on a phone held sideways, a craft's memory doesn't cover the speed buttons" {
   set_time_limit(480s)
-  tab = open_sized(844, 340)
+  tab = open_playing(844, 340)
   pick_minnow(tab)
   expect count_under_panels(tab, css(".masthead button")) == 0
 }
@@ -50,7 +37,7 @@ test "on a phone held sideways, a craft's memory doesn't cover the speed buttons
 test "in any window, no panel covers a button, and the whole chart can be uncovered" {
   set_time_limit(480s)
   (width, height) = each((320, 560), (390, 750), (640, 320), (844, 340), (960, 600), (1920, 1000))
-  tab = open_sized(width, height)
+  tab = open_playing(width, height)
   controls = css("button:not(.panel button)")
   expect count_under_panels(tab, controls) == 0
   pick_minnow(tab)
@@ -71,22 +58,16 @@ test "in any window, no panel covers a button, and the whole chart can be uncove
   expect tab.is_visible("Taking its copies home to the buoy.")
 }
 
-pub fn tap(tab: BrowserTab, x: F64, y: F64) {
-  tab.point_at(css("main"), x, y)
-  tab.pointer_down()
-  tab.pointer_up()
-}
-
 test "a tap on a headline drops nothing, but one on the rock just above them does" {
   set_time_limit(480s)
-  tab = open_sized(1280, 800)
-  fleet = tab.texts(css(".name"))
+  tab = open_playing(1280, 800)
+  before = fleet(tab)
   headline = tab.bounding_boxes(css(".news li"))[0]
   x = headline.x + headline.width / 2.0
   tap(tab, x, headline.y + headline.height / 2.0)
-  expect tab.texts(css(".name")) == fleet
+  expect fleet(tab) == before
   tap(tab, x, tab.bounding_box(css(".news")).y - 3.0)
-  expect tab.texts(css(".name")) == fleet + ["5"]
+  expect fleet(tab) == before + ["5"]
 }
 
 // Zoomed in, there's water behind the panels. Minnow is picked, which a tap on the chart would
@@ -94,41 +75,40 @@ test "a tap on a headline drops nothing, but one on the rock just above them doe
 test "in any window, a tap anywhere on a panel leaves the fleet and the picked craft alone" {
   set_time_limit(480s)
   (width, height) = each((390, 750), (844, 340), (1280, 800))
-  tab = open_sized(width, height)
+  tab = open_playing(width, height)
   pick_minnow(tab)
   tab.click("Zoom in")
-  fleet = tab.texts(css(".name"))
+  before = fleet(tab)
   for panel in tab.bounding_boxes(css(".panel")) {
     for (across, down) in [(0.02, 0.5), (0.98, 0.5), (0.5, 0.02), (0.5, 0.98), (0.5, 0.2)] {
-      tap(tab, panel.x + panel.width * across, panel.y + panel.height * down)
-      expect tab.texts(css(".name")) == fleet
+      tap(tab, panel.x + panel.width * across, panel.y + panel.height * down, target: css("main"))
+      expect fleet(tab) == before
       expect tab.has_text(css(".inspector h2"), "Minnow holds")
     }
   }
 }
 
-// The crosshair starts in the middle of the window, and moves 20 pixels at a time.
 test "Enter on the headlines does nothing either, until they're put away" {
   set_time_limit(480s)
-  tab = open_sized(1280, 800)
+  tab = open_playing(1280, 800)
   for key in ["tab"] + List.filled(16, "a") + List.filled(14, "s") { tab.press(key) }
   expect count_under_panels(tab, css(".crosshair")) == 1
   tab.press("enter")
   expect tab.count(css(".name")) == 7
 
   tab.click("Hide the panels")
-  for _ in 0..2 { tab.press_in(css("canvas"), "enter") }
+  for _ in 0..2 { tab.press_in(canvas, "enter") }
   expect tab.count(css(".name")) == 8
 }
 
 test "a loop that's begun in the water can be drawn across the headlines, and end on them" {
   set_time_limit(480s)
-  tab = open_sized(1280, 800)
+  tab = open_playing(1280, 800)
   news = tab.bounding_box(css(".news"))
-  tab.point_at(css("canvas"), 900.0, 200.0)
+  tab.point_at(canvas, 900.0, 200.0)
   tab.pointer_down()
-  tab.point_at(css("canvas"), news.x + 10.0, news.y + 10.0)
-  tab.point_at(css("canvas"), news.x + news.width - 10.0, news.y + 50.0)
+  tab.point_at(canvas, news.x + 10.0, news.y + 10.0)
+  tab.point_at(canvas, news.x + news.width - 10.0, news.y + 50.0)
   tab.pointer_up()
   expect tab.texts(css(".name"))[7..] == ["Sprat"]
 }
@@ -136,15 +116,15 @@ test "a loop that's begun in the water can be drawn across the headlines, and en
 test "each name fits its tag, and none covers another, even with the whole fleet at the buoy" {
   set_time_limit(480s)
   (width, height) = each((390, 750), (1280, 800))
-  tab = open_sized(width, height)
+  tab = open_playing(width, height)
   tab.click("Pause")
   (x, y) = (F64(width) / 2.0, F64(height) / 2.0 + 60.0)
   for _ in 0..12 { tap(tab, x, y) }
   for _ in 0..9 {
     tab.pointer_down()
-    tab.point_at(css("canvas"), x + 150.0, y)
+    tab.point_at(canvas, x + 150.0, y)
     tab.pointer_up()
-    tab.point_at(css("canvas"), x, y)
+    tab.point_at(canvas, x, y)
   }
 
   names = tab.bounding_boxes(css(".name"))
@@ -165,7 +145,7 @@ fn is_inside(box: BoundingBox, width: Int, height: Int) -> Bool {
 test "the key explains permits, gold and the three states, and all of it fits any window" {
   set_time_limit(480s)
   (width, height) = each((320, 560), (390, 750), (640, 320), (844, 340), (1280, 800))
-  tab = open_sized(width, height)
+  tab = open_playing(width, height)
   expect tab.count(css("dialog")) == 0
   tab.click("Key")
   expect tab.texts(css("dialog dt")) == ["Permits", "Gold", "Linked", "Weakly linked", "Cut off"]
@@ -178,9 +158,7 @@ test "the key explains permits, gold and the three states, and all of it fits an
   if each(false, true) {
     tab.click("Close the key")
   } else {
-    tab.point_at(css("dialog"), -4.0, 100.0)
-    tab.pointer_down()
-    tab.pointer_up()
+    tap(tab, -4.0, 100.0, target: css("dialog"))
   }
 
   expect tab.count(css("dialog")) == 0 and tab.count(css(".name")) == 7
@@ -189,7 +167,7 @@ test "the key explains permits, gold and the three states, and all of it fits an
 test "in any window, a craft's buttons are in sight, and so is Cancel while the page waits" {
   set_time_limit(480s)
   (width, height) = each((320, 560), (390, 750), (640, 320), (844, 340), (960, 600))
-  tab = open_sized(width, height)
+  tab = open_playing(width, height)
   pick_minnow(tab)
   panel = tab.bounding_box(css(".inspector"))
   expect tab.bounding_boxes(css(".orders button"))
@@ -202,7 +180,7 @@ test "in any window, a craft's buttons are in sight, and so is Cancel while the 
 test "in any window, Undo is in reach, and a tap on it never goes through to the water" {
   set_time_limit(480s)
   (width, height) = each((320, 560), (360, 640), (390, 750), (640, 320), (844, 340), (1280, 800))
-  tab = open_sized(width, height)
+  tab = open_playing(width, height)
   tab.click("Pause")
   undo = tab.bounding_box("Undo")
   expect is_inside(undo, width, height) and tab.bounding_box(css(".controls")).height < 80.0
@@ -210,7 +188,7 @@ test "in any window, Undo is in reach, and a tap on it never goes through to the
 
   // The notices pile up meanwhile, and by the last tap the button is disabled.
   for left in [10, 9, 8, 7, 7] {
-    tap(tab, undo.x + undo.width / 2.0, undo.y + undo.height / 2.0)
+    tap(tab, undo.x + undo.width / 2.0, undo.y + undo.height / 2.0, target: css("main"))
     expect tab.count(css(".name")) == left
   }
 }

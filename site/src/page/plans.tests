@@ -1,104 +1,27 @@
 // What the page says of links, starting from an empty sea.
-import math { tau }
-import shading { Vec2, direction, vec2 }
-import test_tabs { BrowserTab, css, open_blank_tab, wait }
-import ./lens { Lens }
+import shading { vec2 }
+import test_tabs { BrowserTab, css }
+import ./helpers {
+  begin_loop, draw_loop, fleet, forecast, open_empty, pick, place_of_craft, play, point_at_place,
+  ring_stroke, tap_place, totals,
+}
 
 with test_tabs
-
-const sight = Lens {}
-
-fn point_at(tab: BrowserTab, place: Vec2) {
-  at = sight.to_window(place).to_f64()
-  tab.point_at(css("canvas"), at.x, at.y)
-}
-
-fn begin(tab: BrowserTab, stroke: [Vec2]) {
-  point_at(tab, stroke[0])
-  tab.pointer_down()
-  for place in stroke[1..] { point_at(tab, place) }
-}
-
-pub fn touch(tab: BrowserTab, stroke: [Vec2]) {
-  begin(tab, stroke)
-  tab.pointer_up()
-}
-
-fn oval(y: F32, height: F32) -> List<Vec2> {
-  List.filled_by(48, k => vec2(830, y) + direction(F32(k) / 48 * tau) * vec2(80, height))
-}
-
-pub fn ring(y: F32) -> List<Vec2> { oval(y, 80) }
-
-pub fn fleet(tab: BrowserTab) -> List<Text> { tab.texts(css(".name")) }
-
-// A craft's name is drawn 30 below it, unless another is in the way.
-fn seen_at(tab: BrowserTab, name: Str) -> Vec2 {
-  box = tab.bounding_boxes(css(".name"))[fleet(tab).find(name) else panic("it's in the water")]
-  sight.to_trench(box.x + box.width / 2.0, box.y + box.height / 2.0) - vec2(0, 30)
-}
-
-pub fn pick(tab: BrowserTab, name: Str) {
-  touch(tab, [seen_at(tab, name)])
-  expect tab.has_text(css(".inspector h2"), "{name} holds")
-}
 
 fn link_of(tab: BrowserTab, name: Str) -> Text {
   pick(tab, name)
   tab.texts(css(".route")).join("")
 }
 
-pub fn totals(tab: BrowserTab) -> Text { tab.texts(css(".totals"))[0] }
-
-// The world is left paused.
-pub fn play(tab: BrowserTab, time: Duration) {
-  tab.click("8×")
-  wait(time / 8)
-  tab.click("Pause")
-}
-
-pub fn open_paused() -> BrowserTab {
-  tab = open_blank_tab()
-  tab.add_gpu()
-  tab.set_gpu_drawing(false)
-  tab.set_frame_rate(4)
-  tab.resize(1280, 800)
-  tab.visit("/")
-  tab.click("Pause")
-  wait(500ms)
-  tab
-}
-
-// The opening fleet is recalled, so the next instrument is the fifth.
-pub fn open_empty() -> BrowserTab {
-  tab = open_paused()
-  for station in [vec2(640, 160), vec2(385, 385), vec2(610, 610), vec2(960, 150)] {
-    touch(tab, [station])
-    tab.click("Recall")
-  }
-
-  for name in ["Minnow", "Limpet"] {
-    pick(tab, name)
-    tab.click("Recall")
-  }
-
-  play(tab, 30s)
-  pick(tab, "Pipit")
-  tab.click("Recall")
-  play(tab, 30s)
-  expect fleet(tab) == []
-  tab
-}
-
 // No time passes after the drop.
 fn open_two_rings(pipit_y: F32) -> BrowserTab {
   tab = open_empty()
   for y in [140, pipit_y] {
-    touch(tab, ring(y))
+    draw_loop(tab, ring_stroke(y))
     play(tab, 4s)
   }
 
-  touch(tab, [vec2(830, pipit_y + 130)])
+  tap_place(tab, vec2(830, pipit_y + 130))
   tab
 }
 
@@ -128,9 +51,9 @@ test "a weak join is named, and isn't counted as cut off" {
 test "the totals count the instruments that are cut off, and no submersibles" {
   set_time_limit(240s)
   tab = open_two_rings(395)
-  touch(tab, [vec2(830, 267)])
+  tap_place(tab, vec2(830, 267))
   expect totals(tab).ends_with(" · 1 cut off")
-  touch(tab, [vec2(1200, 267)])
+  tap_place(tab, vec2(1200, 267))
   expect totals(tab).ends_with(" · 2 cut off")
   play(tab, 6s)
   expect link_of(tab, "5") == "Cut off, 3,700 m from Minnow's loop."
@@ -140,7 +63,7 @@ test "the totals count the instruments that are cut off, and no submersibles" {
 test "a name is marked if its craft is weakly linked or cut off" {
   set_time_limit(240s)
   tab = open_two_rings(355)
-  touch(tab, [vec2(1200, 267)])
+  tap_place(tab, vec2(1200, 267))
   marked = ["linked", "weak", "cut_off"].map(state => tab.texts(css(".name.{state}")))
   expect marked == [["Minnow"], ["Pipit", "5"], ["6"]]
   expect tab.count(css(".name svg")) == 3 and tab.count(css(".name.linked svg")) == 0
@@ -158,14 +81,14 @@ test "a new loop links its submersible at once, and nothing moves until the worl
   play(tab, 60s)
   pick(tab, "Pipit")
   expect tab.is_visible("Pipit holds 10 of 24 copies") and tab.count(css(".orders button")) == 3
-  (held, at) = (permits(tab), seen_at(tab, "Pipit"))
+  (held, at) = (permits(tab), place_of_craft(tab, "Pipit"))
 
   tab.click("New loop")
   expect tab.is_visible(waiting_for_pipit) and tab.is_visible("Drag to draw the loop.")
-  touch(tab, oval(350, 130))
+  draw_loop(tab, ring_stroke(350, half_height: 130))
   expect not tab.is_visible(waiting_for_pipit)
   expect tab.is_visible("Hasn't met the buoy since it moved.")
-  expect permits(tab) == held and (seen_at(tab, "Pipit") - at).length() < 0.1
+  expect permits(tab) == held and (place_of_craft(tab, "Pipit") - at).length() < 0.1
   expect links(tab)
     == ["Linked directly.", "Linked through Minnow.", "Linked through Pipit, Minnow."]
   expect totals(tab).ends_with("10 on the way")
@@ -178,27 +101,27 @@ test "a new loop links its submersible at once, and nothing moves until the worl
 test "with the whole fleet in the water, an instrument can be moved and a loop redrawn" {
   set_time_limit(240s)
   tab = open_empty()
-  touch(tab, [vec2(830, 700)])
+  tap_place(tab, vec2(830, 700))
 
   // These tap the sky, since the names of those just dropped hang below the surface.
-  for k in 0..15 { touch(tab, [vec2(F32(200 + k * 10), -20)]) }
+  for k in 0..15 { tap_place(tab, vec2(F32(200 + k * 10), -20)) }
 
   play(tab, 30s)
   pick(tab, "5")
   expect fleet(tab).size == 16 and tab.is_visible("Instrument 5 holds 10 of 10 copies")
   tab.click("Move")
   expect tab.is_visible("Waiting for Instrument 5's new station.")
-  touch(tab, [vec2(1000, 100), vec2(1300, 100)])
+  draw_loop(tab, [vec2(1000, 100), vec2(1300, 100)])
   expect fleet(tab).size == 16 and tab.is_visible("Waiting for Instrument 5's new station.")
-  touch(tab, [vec2(830, 60)])
+  tap_place(tab, vec2(830, 60))
   expect tab.is_visible("Linked directly.") and totals(tab).ends_with(" · 15 cut off")
 
-  touch(tab, [vec2(1300, 300), vec2(1000, 300)])
+  draw_loop(tab, [vec2(1300, 300), vec2(1000, 300)])
   play(tab, 6s)
-  for _ in 0..11 { touch(tab, [vec2(1000, 100), vec2(1300, 100)]) }
+  for _ in 0..11 { draw_loop(tab, [vec2(1000, 100), vec2(1300, 100)]) }
   pick(tab, "Minnow")
   tab.click("New loop")
-  touch(tab, ring(140))
+  draw_loop(tab, ring_stroke(140))
   expect fleet(tab).size == 28 and tab.is_visible("Linked directly.")
   expect not tab.has_text(css("body"), "is in the water")
 }
@@ -208,15 +131,15 @@ test "while the page waits for a loop, nothing is dropped or picked, until Escap
   tab = open_two_rings(310)
   pick(tab, "Pipit")
   tab.click("New loop")
-  touch(tab, [vec2(1200, 200)])
-  touch(tab, [seen_at(tab, "Minnow")])
-  touch(tab, [vec2(1200, 200), vec2(1230, 200)])
+  tap_place(tab, vec2(1200, 200))
+  tap_place(tab, place_of_craft(tab, "Minnow"))
+  draw_loop(tab, [vec2(1200, 200), vec2(1230, 200)])
   expect tab.is_visible("That loop is too small to patrol.") and tab.is_visible(waiting_for_pipit)
   expect fleet(tab).size == 3 and tab.has_text(css(".inspector h2"), "Pipit holds")
 
   tab.press("escape")
   expect not tab.is_visible(waiting_for_pipit)
-  touch(tab, ring(700))
+  draw_loop(tab, ring_stroke(700))
   expect fleet(tab) == ["Minnow", "Pipit", "5", "Limpet"]
   expect tab.is_visible("Linked through Minnow.") and tab.is_visible("Has never met the buoy.")
 
@@ -228,23 +151,21 @@ test "while the page waits for a loop, nothing is dropped or picked, until Escap
 
 // ## What a loop or a station would be
 
-fn forecast(tab: BrowserTab) -> Text { tab.texts(css(".forecast")).join("") }
-
 test "a loop that's being drawn would be linked, but not in place of the loop that links it" {
   set_time_limit(240s)
   tab = open_two_rings(310)
-  begin(tab, ring(480)[..3])
-  expect forecast(tab) == "Too small so far"
-  for place in ring(480)[3..] { point_at(tab, place) }
-  expect forecast(tab) == "Would be linked"
+  begin_loop(tab, ring_stroke(480)[..3])
+  expect forecast(tab) == ["Too small so far"]
+  for place in ring_stroke(480)[3..] { point_at_place(tab, place) }
+  expect forecast(tab) == ["Would be linked"]
   tab.pointer_up()
 
   pick(tab, "Minnow")
   tab.click("New loop")
-  point_at(tab, vec2(830, 300))
-  expect forecast(tab) == ""
-  begin(tab, ring(480))
-  expect forecast(tab) == "Would be cut off"
+  point_at_place(tab, vec2(830, 300))
+  expect forecast(tab) == []
+  begin_loop(tab, ring_stroke(480))
+  expect forecast(tab) == ["Would be cut off"]
   expect tab.is_visible("Linked directly.") and tab.count(css(".name.cut_off")) == 0
   tab.pointer_up()
   expect tab.count(css(".name.cut_off")) == 4
@@ -253,17 +174,23 @@ test "a loop that's being drawn would be linked, but not in place of the loop th
 test "an instrument that's aimed says what it would be, unless a tap would pick or do nothing" {
   set_time_limit(240s)
   tab = open_two_rings(355)
-  aims = [vec2(830, 140), vec2(700, 355), vec2(830, 650), seen_at(tab, "Pipit"), vec2(200, 900)]
+  aims = [
+    vec2(830, 140),
+    vec2(700, 355),
+    vec2(830, 650),
+    place_of_craft(tab, "Pipit"),
+    vec2(200, 900),
+  ]
   expect aims.map(aim => {
-    point_at(tab, aim)
-    forecast(tab)
+    point_at_place(tab, aim)
+    forecast(tab).join("")
   }) == ["Would be linked", "Would be weakly linked", "Would be cut off", "", ""]
 
   pick(tab, "5")
   tab.click("Move")
-  expect forecast(tab) == ""
-  point_at(tab, seen_at(tab, "Minnow"))
-  expect forecast(tab) == "Would be linked"
+  expect forecast(tab) == []
+  point_at_place(tab, place_of_craft(tab, "Minnow"))
+  expect forecast(tab) == ["Would be linked"]
 }
 
 // ## Easier to read
@@ -277,7 +204,7 @@ test "the inspector leaves a stranded reading after a minute, unless it was pick
   expect tab.has_text(css(".inspector h2"), "Following")
     and tab.texts(css(".inspector h2")) != first
 
-  touch(tab, [vec2(830, 525)])
+  tap_place(tab, vec2(830, 525))
   tab.click(css(".memory button:first-child"))
   play(tab, 130s)
   expect tab.texts(css(".inspector h2")) == first

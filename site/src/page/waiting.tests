@@ -1,15 +1,8 @@
 // These use the opening fleet, which stays still where there's no GPU.
 import test_tabs { BrowserTab, css, open_tab }
+import ./helpers { canvas, fleet, press_all, tap }
 
 with test_tabs
-
-const canvas = css("canvas")
-
-fn tap(tab: BrowserTab, x: F64, y: F64) {
-  tab.point_at(canvas, x, y)
-  tab.pointer_down()
-  tab.pointer_up()
-}
 
 // It's waiting for the third instrument's station, or else for Pipit's loop.
 fn open_waiting(button: Str) -> BrowserTab {
@@ -22,12 +15,6 @@ fn open_waiting(button: Str) -> BrowserTab {
 
 fn is_waiting(tab: BrowserTab) -> Bool { tab.has_text(css(".waiting"), "Waiting for") }
 
-fn fleet_size(tab: BrowserTab) -> Int { tab.count(css(".name")) }
-
-fn press_all(tab: BrowserTab, keys: Str) {
-  for key in keys.words() { tab.press(key) }
-}
-
 test "Cancel, Escape, closing the panel and a recall each end the wait" {
   tab = open_waiting(each("New loop", "Move"))
   match each("Cancel", "Escape", "Close", "Recall", "Follow") {
@@ -38,7 +25,7 @@ test "Cancel, Escape, closing the panel and a recall each end the wait" {
 
   expect not is_waiting(tab)
   tap(tab, 1000.0, 200.0)
-  expect fleet_size(tab) == 8
+  expect fleet(tab).size == 8
 }
 
 test "the wait goes on while the panels are put away, and a tap on the headlines is no order" {
@@ -47,16 +34,14 @@ test "the wait goes on while the panels are put away, and a tap on the headlines
   tab.click("Hide the panels")
   expect is_waiting(tab)
   tap(tab, 200.0, 700.0)
-  expect not is_waiting(tab) and fleet_size(tab) == 7
+  expect not is_waiting(tab) and fleet(tab).size == 7
   expect tab.has_text(css(".totals"), "1 cut off")
 }
 
 test "a tap that just misses Cancel is no order" {
   tab = open_waiting("Move")
   cancel = tab.bounding_box("Cancel")
-  tab.point_at(css("main"), cancel.x - 4.0, cancel.y + 10.0)
-  tab.pointer_down()
-  tab.pointer_up()
+  tap(tab, cancel.x - 4.0, cancel.y + 10.0, target: css("main"))
   expect is_waiting(tab)
 }
 
@@ -75,23 +60,22 @@ test "a stroke that's half drawn at Escape launches nothing" {
   tab.press("escape")
   tab.point_at(canvas, 1100.0, 300.0)
   tab.pointer_up()
-  expect fleet_size(tab) == 7 and tab.is_visible("Linked through Minnow.")
+  expect fleet(tab).size == 7 and tab.is_visible("Linked through Minnow.")
   expect not is_waiting(tab) and tab.count(css(".crosshair")) == 0
 }
 
-// The crosshair starts in the middle of the window, and moves 20 pixels at a time.
 test "the keys alone give a submersible a new loop" {
   tab = open_tab("/")
   press_all(tab, "tab w w enter")
   tab.press_in("New loop", "enter")
   expect tab.is_visible("W A S D aim. Space starts the loop.")
   press_all(tab, "enter d d d d d d d d d d enter")
-  expect fleet_size(tab) == 7 and is_waiting(tab)
+  expect fleet(tab).size == 7 and is_waiting(tab)
 
   press_all(tab, "space d d d d d d")
   expect tab.is_visible("Space lays a corner. Enter finishes. Esc cancels.")
   tab.press("enter")
-  expect fleet_size(tab) == 7 and not is_waiting(tab)
+  expect fleet(tab).size == 7 and not is_waiting(tab)
   expect tab.has_text(css(".inspector h2"), "Limpet holds")
     and tab.has_text(css(".route"), "Cut off")
 }
@@ -103,7 +87,7 @@ test "the keys alone move an instrument, and Space starts no loop meanwhile" {
   press_all(tab, "space d d d d d d d d d d")
   expect tab.is_visible("W A S D aim. Enter sends it there.")
   tab.press("enter")
-  expect fleet_size(tab) == 7 and not is_waiting(tab)
+  expect fleet(tab).size == 7 and not is_waiting(tab)
   expect tab.has_text(css(".inspector h2"), "Instrument 3")
     and tab.has_text(css(".route"), "Cut off")
 }
