@@ -1,5 +1,5 @@
 import shading { black, vec2 }
-import ../sea/linkage { ring, two_rings }
+import ../sea/helpers { ring, two_rings }
 import ./sketch { is_like, seen_at }
 
 fn drawn(sea: Expedition, picked: CarrierId? = none) -> Sketch {

@@ -1,4 +1,5 @@
 import ../rules/carrier { Spot }
+import ./helpers { use_up_numbers }
 import ./opening
 
 test "an instrument sinks to its station, fills its memory, and charts nothing by itself" {
@@ -76,12 +77,8 @@ test "two loops that touch relay a reading, whichever craft patrol them and when
 ) {
   set_time_limit(120s)
   var sea = Expedition(), bottom: F32 = 50
-  for _ in 0..earlier_launches {
-    id = sea.launch(opening.oval(vec2(800, 200), vec2(50, 50), 0)) else panic("each one came back")
-    sea.recall(id)
-    _ = sea.advance(0.25)
-  }
-
+  use_up_numbers(edit sea, earlier_launches)
+  _ = sea.advance(F32(earlier_launches) / 4)
   for _ in 0..2 {
     radius = next_pace(sea) * (1.5 + F32(size) / 255)
     _ = sea.launch(opening.oval(vec2(800, bottom + radius), vec2(radius, radius), 0))

@@ -1,26 +1,9 @@
-import random { Rng }
-import shading { Vec2, vec2 }
+// The state, route and gap that the viewer is told for each craft.
+import random
+import shading { vec2 }
 import ./expedition { Expedition }
-import ./opening
+import ./helpers { loop_through, ring, scattered_fleet, sentences, two_rings }
 import ./path { Path }
-
-pub fn ring(y: F32) -> Path { opening.oval(vec2(830, y), vec2(80, 80), 0) }
-
-// Minnow has the ring at 140, and Pipit a lower one with an instrument below it.
-pub fn two_rings(pipit_y: F32) -> Expedition {
-  var sea = Expedition()
-  for y in [140, pipit_y] {
-    _ = sea.launch(ring(y))
-    _ = sea.advance(4)
-  }
-
-  _ = sea.drop_instrument(vec2(830, pipit_y + 130))
-  sea
-}
-
-pub fn sentences(sea: Expedition) -> List<Text> {
-  links_of(sea.fleet).values().map(link => link.sentence())
-}
 
 test "a chain is linked from the moment of the drop, and weakly if two loops barely join" {
   expect sentences(two_rings(310))
@@ -29,7 +12,7 @@ test "a chain is linked from the moment of the drop, and weakly if two loops bar
     == ["Linked directly.", "Weakly linked through Minnow.", "Weakly linked through Pipit, Minnow."]
 }
 
-// The ticket has 1,220 m for Pipit, give or take 40 m.
+// As drawn, the two rings are 1,140 m apart. Rounding a loop's corners shrinks it a little.
 test "what's cut off delivers nothing, and an instrument between two loops doesn't link them" {
   var sea = two_rings(395)
   apart: List<Text> = [
@@ -62,9 +45,7 @@ test "a station reaches the buoy from 960 m, and no further" {
 }
 
 // A level line is patrolled out and back, so rounding doesn't change its depth.
-fn level(y: F32) -> Path {
-  path.loop_along([vec2(700, y), vec2(900, y)]) else panic("it's long enough")
-}
+fn level(y: F32) -> Path { loop_through([vec2(700, y), vec2(900, y)]) }
 
 fn last_of_levels(depths: List<F32>) -> Text {
   var sea = Expedition()
@@ -91,24 +72,7 @@ test "a loop that's about to be replaced doesn't count toward the new one" {
   expect Linkage(fleet, without: 1).link(:submersible, drawn).state() == :cut_off
 }
 
-// Small loops and stations, scattered so that all three states are common.
-pub fn scattered_fleet(edit rng: Rng) -> Expedition {
-  var sea = Expedition()
-  _ = sea.launch(ring(140))
-  for _ in 0..4 + rng.below(8) {
-    radii = vec2(F32(rng.below(40)), F32(50 + rng.below(20)))
-    _ = sea.launch(opening.oval(somewhere(edit rng), radii, F32(rng.float()) * 3))
-  }
-
-  for _ in 0..8 { _ = sea.drop_instrument(somewhere(edit rng)) }
-  sea
-}
-
-pub fn somewhere(edit rng: Rng) -> Vec2 {
-  vec2(580 + F32(rng.float()) * 440, 70 + F32(rng.float()) * 420)
-}
-
-// A slow model, from the ticket's words. The buoy is a Part too.
+// A slow model, from README.md's rules on links and not from linkage.stet. The buoy is a Part too.
 data Part { name: Text, kind: Kind, shape: Outline }
 
 fn apart(a: Part, b: Part) -> F32 { a.shape.gap_to(b.shape).length() }

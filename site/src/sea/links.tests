@@ -4,7 +4,11 @@ import random { Rng }
 import shading { Vec2, direction, vec2 }
 import ../rules/carrier { CarrierId, ReadingId }
 import ./expedition { Expedition }
-import ./linkage { State, scattered_fleet, somewhere }
+import ./helpers {
+  drop, keep_vigil, launch, longest_silence, ring, scattered_fleet, somewhere, ten_minutes,
+  use_up_numbers,
+}
+import ./linkage { State }
 import ./opening
 import ./outline
 import ./path { Path }
@@ -12,41 +16,12 @@ import ./trench
 
 const minute = 60
 
-fn launch(edit sea: Expedition, center: Vec2, radii: Vec2) {
-  _ = sea.launch(opening.oval(center, radii, 0)) else panic("there are twelve")
-  _ = sea.advance(4)
-}
-
-fn drop(edit sea: Expedition, station: Vec2) -> CarrierId {
-  sea.drop_instrument(station) else panic("there are sixteen")
-}
-
-// Drops an instrument at each station, and returns the most seconds that any of them then goes
-// without a delivery.
-pub fn longest_silence(edit sea: Expedition, stations: [Vec2], minutes: Int) -> Int {
-  var heard_at = Map<CarrierId, Int>(), sources = Map<ReadingId, CarrierId>(), longest = 0
-  for station in stations { heard_at[drop(edit sea, station)] = 0 }
-  for second in 1..=minutes * minute {
-    for _, last in heard_at { longest = max(longest, second - last) }
-    for event in sea.advance(1) {
-      if event is :recorded(source, id, _) { sources[id] = source }
-      if event is :delivered(_, id, _)
-          and sources.get(id) is some(source)
-          and heard_at.has(source) {
-        heard_at[source] = second
-      }
-    }
-  }
-
-  longest
-}
-
 // Five loops reach from the buoy to the bottom, and each touches the next.
 fn chain_of_five(deepest_first: Bool) -> Expedition {
   var sea = Expedition()
   for k in 0..5 {
     rung = if deepest_first { 4 - k } else { k }
-    launch(edit sea, vec2(830, F32(120 + rung * 160)), vec2(60, 80))
+    launch(edit sea, opening.oval(vec2(830, F32(120 + rung * 160)), vec2(60, 80), 0), then_wait: 4)
   }
 
   sea
@@ -55,22 +30,25 @@ fn chain_of_five(deepest_first: Bool) -> Expedition {
 test "a chain of five loops works whichever end is launched first" {
   set_time_limit(120s)
   var sea = chain_of_five(each(false, true))
-  expect longest_silence(edit sea, [vec2(830, 880)], 30) < 10 * minute
+  expect longest_silence(edit sea, [vec2(830, 880)], 30) < ten_minutes
 }
 
 test "three instruments at the end of a chain are heard, and so is one on its third loop" {
   set_time_limit(120s)
   var sea = chain_of_five(false)
   stations = List.filled(3, vec2(830, 880)) + [vec2(720, 440)]
-  expect longest_silence(edit sea, stations, 30) < 10 * minute
+  expect longest_silence(edit sea, stations, 30) < ten_minutes
 }
 
 test "an instrument on a lower loop is heard, though eight crowd the upper one" {
   set_time_limit(120s)
   var sea = Expedition()
-  for y in [F32(255), 645] { launch(edit sea, vec2(830, y), vec2(50, 210)) }
+  for y in [F32(255), 645] {
+    launch(edit sea, opening.oval(vec2(830, y), vec2(50, 210), 0), then_wait: 4)
+  }
+
   for x in [F32(760), 900] {
-    for y in [F32(255), 263, 271, 279] { _ = drop(edit sea, vec2(x, y)) }
+    for y in [F32(255), 263, 271, 279] { drop(edit sea, vec2(x, y)) }
   }
 
   _ = sea.advance(60)
@@ -88,125 +66,124 @@ test "an instrument on a lower loop is heard, though eight crowd the upper one" 
   expect delivered.size >= 5
 }
 
-data Ring { center: Vec2, radius: F32 }
+data Circle { center: Vec2, radius: F32 }
 
-fn Ring.at(self, turns: F32) -> Vec2 { @center + direction(turns * tau) * @radius }
+fn Circle.at(self, turns: F32) -> Vec2 { @center + direction(turns * tau) * @radius }
 
-fn Ring.is_afloat(self) -> Bool {
+fn Circle.patrol(self) -> Path { opening.oval(@center, vec2(@radius, @radius), 0) }
+
+fn Circle.is_afloat(self) -> Bool {
   List.filled_by(24, k => @at(F32(k) / 24)).all(at => trench.in_open_water(at) == at)
 }
 
 // Round loops in open water. The first reaches the buoy, and each of the rest touches one of the
 // `choices` that came just before it. Loops that cross make shortcuts, but also bigger crowds.
-fn touching_rings(edit rng: Rng, count: Int, choices: Int, may_cross: Bool = false) -> List<Ring> {
-  var rings = List<Ring>(), misses = 0
-  while rings.size < count {
-    var beside = Ring { center: trench.hydrophone, radius: F32(rng.below(70)) }
-    if not rings.is_empty() {
-      beside = rings[rings.size - 1 - rng.below(min(choices, rings.size))]
+fn touching_circles(
+  edit rng: Rng,
+  count: Int,
+  choices: Int,
+  may_cross: Bool = false,
+) -> List<Circle> {
+  var circles = List<Circle>(), misses = 0
+  while circles.size < count {
+    var beside = Circle { center: trench.hydrophone, radius: F32(rng.below(70)) }
+    if not circles.is_empty() {
+      beside = circles[circles.size - 1 - rng.below(min(choices, circles.size))]
     }
 
     radius = F32(50 + rng.below(51))
-    center = Ring { ..beside, radius: beside.radius + radius }.at(F32(rng.float()))
-    ring = Ring { center, radius }
-    is_clear = rings.all(other => (other.center - center).length() > other.radius + radius - 0.1)
-    if (may_cross or is_clear) and ring.is_afloat() { rings.push(ring) } else { misses += 1 }
+    center = Circle { ..beside, radius: beside.radius + radius }.at(F32(rng.float()))
+    circle = Circle { center, radius }
+    is_clear = circles.all(other => (other.center - center).length() > other.radius + radius - 0.1)
+    if (may_cross or is_clear) and circle.is_afloat() { circles.push(circle) } else { misses += 1 }
 
     // A chain can run into a corner.
-    if misses == 1000 { (rings, misses) = ([], 0) }
+    if misses == 1000 { (circles, misses) = ([], 0) }
   }
 
-  rings
+  circles
 }
 
-fn launched_in_any_order(edit rng: Rng, take rings: List<Ring>) -> Expedition {
+fn launched_in_any_order(edit rng: Rng, take circles: List<Circle>) -> Expedition {
   var sea = Expedition()
-  rng.shuffle(edit rings)
-  for ring in rings {
-    launch(edit sea, ring.center, vec2(ring.radius, ring.radius))
-  }
-
+  rng.shuffle(edit circles)
+  for circle in circles { launch(edit sea, circle.patrol(), then_wait: 4) }
   sea
 }
 
 test "an instrument at the end of any chain is heard, whatever the order of launch" (seed: u32) {
   set_time_limit(120s)
   var rng = random.new(seed)
-  rings = touching_rings(edit rng, 12 - rng.below(8), choices: 1)
-  var sea = launched_in_any_order(edit rng, rings)
-  station = rings[rings.size - 1].at(F32(rng.float()))
-  expect longest_silence(edit sea, [station], 30) < 10 * minute
+  circles = touching_circles(edit rng, 12 - rng.below(8), choices: 1)
+  var sea = launched_in_any_order(edit rng, circles)
+  station = circles[circles.size - 1].at(F32(rng.float()))
+  expect longest_silence(edit sea, [station], 30) < ten_minutes
 }
 
 fn longest_silence_in_a_full_fleet(seed: Int) -> Int {
   var rng = random.new(seed)
   choices = [1, 3, 12][rng.below(3)]
   may_cross = rng.chance(0.3)
-  rings = touching_rings(edit rng, 12, choices, may_cross: may_cross)
-  var sea = launched_in_any_order(edit rng, rings)
-  stations = List.filled_by(16, _ => rings[rng.below(12)].at(F32(rng.float())))
+  circles = touching_circles(edit rng, 12, choices, may_cross: may_cross)
+  var sea = launched_in_any_order(edit rng, circles)
+  stations = List.filled_by(16, _ => circles[rng.below(12)].at(F32(rng.float())))
   longest_silence(edit sea, stations, 30)
 }
 
 // Each fleet takes seconds. After a change to how craft move or trade, try a few thousand.
 test "in any branching fleet, each of sixteen instruments is heard every ten minutes" {
   set_time_limit(120s)
-  expect longest_silence_in_a_full_fleet(each(0..40)) < 10 * minute
+  expect longest_silence_in_a_full_fleet(each(0..40)) < ten_minutes
 }
 
 // Three instruments have time to fill every memory, and one of them is then hauled out.
 test "instruments that join a fleet late are heard too" {
   set_time_limit(120s)
   var rng = random.new(each(0..12))
-  rings = touching_rings(edit rng, 12, choices: 2)
-  var sea = launched_in_any_order(edit rng, rings)
-  stations = List.filled_by(17, _ => rings[rng.below(12)].at(F32(rng.float())))
+  circles = touching_circles(edit rng, 12, choices: 2)
+  var sea = launched_in_any_order(edit rng, circles)
+  stations = List.filled_by(17, _ => circles[rng.below(12)].at(F32(rng.float())))
   early = stations[..3].map(station => drop(edit sea, station))
   _ = sea.advance(5 * 60)
   sea.recall(early[0])
   while sea.craft(early[0]) is not none { _ = sea.advance(1) }
-  expect longest_silence(edit sea, stations[3..], 15) < 10 * minute
+  expect longest_silence(edit sea, stations[3..], 15) < ten_minutes
 }
 
 // Both submersibles trade with an instrument where their loops touch, so neither is ever idle. The
 // other instrument is at the bottom, and is only heard when the two meet.
 fn longest_silence_below_a_busy_pair(edit sea: Expedition, upper: F32, lower: F32) -> Int {
   touch = 50 + upper * 2
-  launch(edit sea, vec2(800, touch - upper), vec2(upper, upper))
-  launch(edit sea, vec2(800, touch + lower), vec2(lower, lower))
+  launch(edit sea, opening.oval(vec2(800, touch - upper), vec2(upper, upper), 0), then_wait: 4)
+  launch(edit sea, opening.oval(vec2(800, touch + lower), vec2(lower, lower), 0), then_wait: 4)
   longest_silence(edit sea, [vec2(800, touch), vec2(800, touch + lower * 2)], 15)
 }
 
 test "two busy submersibles meet, even if their laps take the same time" {
   var sea = Expedition()
-  expect longest_silence_below_a_busy_pair(edit sea, 64, 85) < 10 * minute
+  expect longest_silence_below_a_busy_pair(edit sea, 64, 85) < ten_minutes
 }
 
-// A craft's pace goes by its number. Each size is tried, so that some pair's laps take the same
-// time.
+// Each size is tried, so that some pair's laps take the same time.
 test "two busy submersibles meet, whichever they are and whatever their loops" (
   earlier_launches: u8,
   size: u8,
 ) {
   set_time_limit(120s)
   var sea = Expedition()
-  for _ in 0..earlier_launches {
-    id = sea.launch(opening.oval(vec2(800, 200), vec2(50, 50), 0)) else panic("each one came back")
-    sea.recall(id)
-    _ = sea.advance(0.25)
-  }
-
+  use_up_numbers(edit sea, earlier_launches)
+  _ = sea.advance(F32(earlier_launches) / 4)
   upper = 60 + F32(size) / 4
   for percent in 80..=130 by 2 {
     var trial = copy sea
     expect longest_silence_below_a_busy_pair(edit trial, upper, upper * F32(percent) / 100)
-      < 10 * minute
+      < ten_minutes
   }
 }
 
 test "a fleet is heard, though two of its busy submersibles start out of step" {
   set_time_limit(120s)
-  expect longest_silence_in_a_full_fleet(1228) < 10 * minute
+  expect longest_silence_in_a_full_fleet(1228) < ten_minutes
 }
 
 // ## What the page says of a link is true
@@ -253,7 +230,7 @@ test "a loop that barely reaches a station is heard from at a screen's frame rat
   var rng = random.new(each(0..20)), sea = Expedition()
   (patrol, station) = either_side_of_the_edge(edit rng, false)[0]
   _ = sea.launch(patrol)
-  _ = drop(edit sea, station)
+  drop(edit sea, station)
   for _ in 0..3 {
     heard = sea.network.carriers[0].heard
     for _ in 0..minute * 60 { _ = sea.advance(1.0 / 60.0) }
@@ -276,39 +253,23 @@ fn longest_silence_after_orders(seed: Int) -> Int {
   }
 
   // The first loop may have gone by now.
-  sea.give_loop(2, linkage.ring(140))
+  sea.give_loop(2, ring(140))
   while sea.fleet.any(craft => craft.stage != :working) { _ = sea.advance(1) }
   links = linkage.links_of(sea.fleet)
-  var heard_at = Map<CarrierId, Int>(), longest = 0
-  for craft in sea.fleet {
-    if craft.kind() == :instrument and links[craft.id].state() == :linked { heard_at[craft.id] = 0 }
-  }
-
-  var sources = Map.of(sea.network.readings.keys(), id => (id, sea.network.readings[id].source))
-  var newly_read = Set<ReadingId>()
-  for second in 1..=30 * minute {
-    for _, last in heard_at { longest = max(longest, second - last) }
-    for event in sea.advance(1) {
-      if event is :recorded(source, id, _) {
-        sources[id] = source
-        newly_read.add(id)
-      }
-
-      :delivered(_, id, _) = event else continue
-      expect not newly_read.has(id) or links[sources[id]].state() != :cut_off
-      if heard_at.has(sources[id]) { heard_at[sources[id]] = second }
-    }
-  }
-
-  longest
+  linked =
+    sea.fleet.filter(craft => craft.kind() == :instrument and links[craft.id].state() == :linked)
+  vigil = keep_vigil(edit sea, linked.map(craft => craft.id), 30)
+  for source in vigil.newly_heard { expect links[source].state() != :cut_off }
+  vigil.longest_silence
 }
 
 test "after any orders, linked instruments are heard, and cut-off ones deliver nothing new" {
   set_time_limit(120s)
-  expect longest_silence_after_orders(each(0..30)) < 10 * minute
+  expect longest_silence_after_orders(each(0..30)) < ten_minutes
 }
 
-// Each ring is as far below the last as a firm join allows, and the first barely reaches the buoy.
+// Each circle is as far below the last as a firm join allows, and the first barely reaches the
+// buoy.
 fn longest_silence_in_a_stretched_chain(seed: Int) -> Int {
   var rng = random.new(seed), sea = Expedition(), stations = List<Vec2>()
   var above = outline.of_place(trench.hydrophone), distance = 80, top: F32 = 120
@@ -320,7 +281,7 @@ fn longest_silence_in_a_stretched_chain(seed: Int) -> Int {
       center.y -= 1
     }
 
-    launch(edit sea, center, vec2(radius, radius))
+    launch(edit sea, opening.oval(center, vec2(radius, radius), 0), then_wait: 4)
     stations.push(center + vec2(radius, 0))
     above = outline.of_loop(opening.oval(center, vec2(radius, radius), 0))
     (distance, top) = (40, center.y + radius + 45)
@@ -333,5 +294,5 @@ fn longest_silence_in_a_stretched_chain(seed: Int) -> Int {
 
 test "an instrument on each loop of a chain is heard, though every link is at full stretch" {
   set_time_limit(120s)
-  expect longest_silence_in_a_stretched_chain(each(0..20)) < 10 * minute
+  expect longest_silence_in_a_stretched_chain(each(0..20)) < ten_minutes
 }

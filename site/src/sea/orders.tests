@@ -3,7 +3,7 @@ import shading { Vec2, vec2 }
 import ../rules/carrier { CarrierId }
 import ./chart
 import ./expedition { Expedition }
-import ./linkage { ring, sentences, two_rings }
+import ./helpers { ring, sentences, two_rings }
 import ./opening
 import ./tracking
 

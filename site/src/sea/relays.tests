@@ -4,26 +4,12 @@ import math { tau }
 import random { Rng }
 import shading { Vec2, direction, vec2 }
 import ./expedition { Expedition }
+import ./helpers { launch, launched_anyhow, longest_silence, loop_through, ten_minutes, zigzag }
 import ./linkage { Linkage }
-import ./links { longest_silence }
 import ./opening
 import ./outline
 import ./path { Path }
 import ./trench
-
-const ten_minutes = 10 * 60
-
-fn launch(edit sea: Expedition, patrol: Path, then_wait: Int) {
-  _ = sea.launch(patrol) else panic("there are twelve")
-  _ = sea.advance(F32(then_wait))
-}
-
-fn loop_through(corners: [Vec2]) -> Path { path.loop_along(corners) else panic("it's long enough") }
-
-const zigzag: List<Vec2> = [
-  vec2(830, 40), vec2(540, 90), vec2(1120, 90), vec2(1120, 120), vec2(540, 120), vec2(540, 150),
-  vec2(1120, 150), vec2(1120, 180), vec2(540, 180), vec2(540, 210), vec2(1120, 210), vec2(830, 260),
-]
 
 test "an instrument at the foot of two long zigzags is heard, whenever the second is launched" {
   set_time_limit(120s)
@@ -31,15 +17,15 @@ test "an instrument at the foot of two long zigzags is heard, whenever the secon
   _ = sea.advance(100)
   for id in 1..=7 { sea.recall(id) }
   while not sea.fleet.is_empty() { _ = sea.advance(1) }
-  launch(edit sea, loop_through(zigzag), each(0, 4, 10, 20, 30))
-  launch(edit sea, loop_through(zigzag.map(corner => corner + vec2(0, 210))), 0)
+  launch(edit sea, loop_through(zigzag), then_wait: each(0, 4, 10, 20, 30))
+  launch(edit sea, loop_through(zigzag.map(corner => corner + vec2(0, 210))))
   expect longest_silence(edit sea, [vec2(830, 500)], 120) < ten_minutes
 }
 
 fn longest_silence_below_ovals(depths: [F32], height: F32) -> Int {
   var sea = Expedition()
   for y in depths {
-    launch(edit sea, opening.oval(vec2(830, y), vec2(50, height), 0), 4)
+    launch(edit sea, opening.oval(vec2(830, y), vec2(50, height), 0), then_wait: 4)
   }
 
   longest_silence(edit sea, [vec2(835, 860)], 120)
@@ -66,20 +52,6 @@ test "left alone for ten minutes, the opening fleet delivers at least 500 readin
 const fifty_kilometers: F32 = 50_000 / trench.meters_per_unit
 
 fn between(edit rng: Rng, low: F32, high: F32) -> F32 { low + F32(rng.float()) * (high - low) }
-
-// A craft's pace goes by its number, so the numbers are varied too.
-fn launched_anyhow(edit rng: Rng, take loops: List<Path>) -> Expedition {
-  var sea = Expedition()
-  for _ in 0..rng.below(200) {
-    _ = sea.drop_instrument(trench.hydrophone)
-    _ = sea.undo()
-  }
-
-  rng.shuffle(edit loops)
-  longest_pause = [1, 10, 90][rng.below(3)]
-  for patrol in loops { launch(edit sea, patrol, rng.below(longest_pause)) }
-  sea
-}
 
 // It may start at any corner, and go either way round.
 fn any_way_round(edit rng: Rng, take corners: List<Vec2>) -> Path {
@@ -255,7 +227,7 @@ test "a second instrument on a long loop that barely reaches the buoy is heard" 
   set_time_limit(120s)
   var sea = Expedition()
   patrol = barely_reaching()
-  launch(edit sea, patrol, 0)
+  launch(edit sea, patrol)
   _ = sea.drop_instrument(patrol.points[100])
   _ = sea.advance(100)
   expect longest_silence(edit sea, [patrol.points[300]], 120) < ten_minutes
@@ -269,8 +241,8 @@ const pipit = 2
 // The lower submersible has just stopped, and the upper is out of range.
 fn waiting_pair() -> Expedition {
   var sea = Expedition()
-  launch(edit sea, loop_through(zigzag), 0)
-  launch(edit sea, loop_through(zigzag.map(corner => corner + vec2(0, 210))), 0)
+  launch(edit sea, loop_through(zigzag))
+  launch(edit sea, loop_through(zigzag.map(corner => corner + vec2(0, 210))))
   while sea.fleet[1].pause is not some(:at_join(_, _)) { _ = sea.advance(0.125) }
   sea
 }
@@ -314,7 +286,7 @@ test "a wait goes on through the drops, launches and undos of other craft" {
   var sea = waiting_pair()
   stop = sea.place_of(pipit)
   _ = sea.drop_instrument(vec2(830, 500))
-  launch(edit sea, opening.oval(vec2(830, 500), vec2(60, 60), 0), 1)
+  launch(edit sea, opening.oval(vec2(830, 500), vec2(60, 60), 0), then_wait: 1)
   _ = sea.undo()
   _ = sea.advance(1)
   expect sea.place_of(pipit) == stop
@@ -323,7 +295,7 @@ test "a wait goes on through the drops, launches and undos of other craft" {
 test "a wait ends when the other submersible is taken back" {
   var sea = Expedition()
   for y in [F32(600), 400] {
-    launch(edit sea, opening.oval(vec2(830, y), vec2(50, 110), 0), 0)
+    launch(edit sea, opening.oval(vec2(830, y), vec2(50, 110), 0))
   }
 
   while sea.fleet[0].pause is not some(:at_join(_, _)) { _ = sea.advance(0.125) }
@@ -337,7 +309,7 @@ test "a wait ends when the other submersible is taken back" {
 test "a submersible's joins are the same whether or not it's linked" {
   var sea = Expedition()
   for y in [F32(120), 280, 440, 600] {
-    launch(edit sea, opening.oval(vec2(830, y), vec2(60, 80), 0), 0)
+    launch(edit sea, opening.oval(vec2(830, y), vec2(60, 80), 0))
   }
 
   linked = sea.fleet[2..].map(craft => copy craft.joins)
@@ -349,8 +321,8 @@ test "a submersible's joins are the same whether or not it's linked" {
 // Each of the three joins the other two, so each could wait for the next at once.
 test "submersibles in a ring of loops never wait for each other for good" (seed: u8) {
   var rng = random.new(seed)
-  ring = [vec2(830, 300), vec2(730, 470), vec2(930, 470)]
-  var sea = launched_anyhow(edit rng, ring.map(center => opening.oval(center, vec2(90, 90), 0)))
+  centers = [vec2(830, 300), vec2(730, 470), vec2(930, 470)]
+  var sea = launched_anyhow(edit rng, centers.map(center => opening.oval(center, vec2(90, 90), 0)))
   expect sea.fleet.all(craft => craft.joins.size == 2)
   for _ in 0..10 {
     var moved = Set<Int>()

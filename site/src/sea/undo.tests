@@ -1,13 +1,8 @@
 // A drop or a launch that's taken back.
 import shading { vec2 }
-import ../rules/carrier { CarrierId }
 import ./expedition { Expedition }
-import ./linkage { ring, sentences, two_rings }
+import ./helpers { drop, ring, sentences, two_rings }
 import ./opening
-
-fn drop(edit sea: Expedition, y: F32) -> CarrierId {
-  sea.drop_instrument(vec2(830, y)) else panic("there are sixteen")
-}
 
 // The names of all that can be taken back, in the order that they go.
 fn undo_all(edit sea: Expedition) -> List<Text> {
@@ -20,14 +15,14 @@ test "drops and launches are taken back latest first, but not the opening fleet"
   var sea = opening.fleet()
   before = copy sea
   expect not sea.can_undo()
-  _ = drop(edit sea, 300)
+  drop(edit sea, vec2(830, 300))
   _ = sea.launch(ring(400))
-  _ = drop(edit sea, 500)
+  drop(edit sea, vec2(830, 500))
   expect undo_all(edit sea) == ["Instrument 6", "Sprat", "Instrument 5"]
   expect sea.fleet == before.fleet and sea.network.carriers == before.network.carriers
 
   _ = sea.launch(ring(400))
-  _ = drop(edit sea, 300)
+  drop(edit sea, vec2(830, 300))
   expect undo_all(edit sea) == ["Instrument 7", "Sprat"]
 }
 
@@ -52,14 +47,14 @@ test "nothing from before a recall or a new order is taken back" {
   }
 
   expect not sea.can_undo()
-  _ = drop(edit sea, 600)
+  drop(edit sea, vec2(830, 600))
   expect undo_all(edit sea) == ["Instrument 2"]
 }
 
 test "a craft that holds the only copies takes them home, and the one before can still be undone" {
   var sea = Expedition()
   _ = sea.launch(ring(140))
-  id = drop(edit sea, 700)
+  id = drop(edit sea, vec2(830, 700))
   _ = sea.advance(60)
   expect sea.undo()?.id == id
   expect sea.network.carriers[id].copies.size == 10 and sentences(sea) == ["Linked directly."]
@@ -73,7 +68,7 @@ test "a craft that holds the only copies takes them home, and the one before can
 test "a delivered copy only lets its craft be lifted out once word has reached it" {
   var sea = Expedition()
   _ = sea.launch(opening.oval(vec2(830, 300), vec2(40, 250), 0))
-  id = drop(edit sea, 600)
+  id = drop(edit sea, vec2(830, 600))
   _ = sea.advance(60)
   var unheard = 0, heard = 0
   for _ in 0..120 * 8 {
@@ -98,7 +93,7 @@ test "a delivered copy only lets its craft be lifted out once word has reached i
 test "a submersible no longer stops for a station that has been taken back" {
   var sea = Expedition()
   _ = sea.launch(ring(400))
-  _ = drop(edit sea, 557)
+  drop(edit sea, vec2(830, 557))
   expect sea.fleet[0].grazes.size == 1
   _ = sea.advance(each(F32(0), 30))
   _ = sea.undo()
