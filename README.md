@@ -180,9 +180,9 @@ These are **only tested**:
   reading. The same observer checks that, with craft taken back at generated moments.
 - Each craft's state, route and gap. In sea/linkage.tests they're compared with a slow model.
 - A linked instrument keeps being heard, in any order of launch, in any crowd and after new orders,
-  and a cut-off one delivers nothing new. In sea/links.tests, no linked one goes ten minutes without
+  and a cut-off one delivers nothing new. In sea/silence_in_fleets.tests, no linked one goes ten minutes without
   a delivery in generated chains, branching fleets and busy pairs, or at the very edge of range.
-  In sea/relays.tests, nor does one below generated long loops or like ovals. No bound is proved.
+  In sea/silence_on_like_loops.tests, nor does one below generated long loops or like ovals. No bound is proved.
 - Two loops that touch relay a reading, even if their laps take the same time, and a recall ends
   however busy the buoy is. Both are tried on generated fleets.
 - The picture. Plain tests look at what's sketched and shaded, and page tests read the GPU's

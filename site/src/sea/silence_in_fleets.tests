@@ -1,4 +1,5 @@
-// An instrument that's linked to the buoy by loops that touch keeps getting its readings through.
+// An instrument that's linked to the buoy keeps getting its readings through: in chains, branching
+// fleets and crowds, at the edge of range, and after new orders.
 import math { tau }
 import random { Rng }
 import shading { Vec2, direction, vec2 }
