@@ -1,6 +1,8 @@
 // These need no GPU, since the lettering on the chart shows where the view has gone.
 import test_tabs { BrowserTab, css, open_tab }
-import ./helpers { begin_drag, canvas, drag, fleet, forecast, middle_of, press_all, tap }
+import ./helpers {
+  begin_drag, box_of_name, canvas, drag, fleet, forecast, middle_of, open_paused, press_all, tap,
+}
 
 with test_tabs
 
@@ -81,6 +83,19 @@ test "one finger draws a loop, unless the touch is interrupted" {
   expect_view(tab, squid, 1)
 }
 
+test "a second finger ends the first one's loop, even if it's lifted again" {
+  set_time_limit(240s)
+  tab = open_paused()
+  tab.finger_down(canvas, 900.0, 200.0, finger: 1)
+  tab.finger_move(canvas, 1100.0, 200.0, finger: 1)
+  expect forecast(tab) == ["Would be cut off"]
+  tab.finger_down(canvas, 1100.0, 400.0, finger: 2)
+  tab.finger_up(finger: 2)
+  tab.finger_move(canvas, 1100.0, 300.0, finger: 1)
+  tab.finger_up(finger: 1)
+  expect fleet(tab).size == 7 and tab.is_disabled("Undo")
+}
+
 test "the keys zoom about the middle, and pan as far as the edge of the chart" {
   tab = open_tab("/")
   tab.press_in(canvas, "+")
@@ -127,6 +142,22 @@ test "once zoomed, a tap picks the craft that's under it" {
   tab.click("Hide the panels")
   tap(tab, 371.0, 648.0)
   expect tab.is_visible("Instrument 3 holds 10 of 10 copies")
+}
+
+test "a tap that wobbles lands where it began" {
+  set_time_limit(240s)
+  tab = open_paused()
+  drag(tab, [(1000.0, 200.0), (1003.0, 200.0)])
+  expect fleet(tab)[7..] == ["5"] and (middle_of(box_of_name(tab, "5")).0 - 1000.0).abs() < 0.5
+  expect not tab.has_text(css("body"), "too small") and not tab.has_text(css("body"), "Too small")
+}
+
+test "a click with Shift held drops nothing" {
+  set_time_limit(240s)
+  tab = open_paused()
+  tab.key_down("shift")
+  tap(tab, 1000.0, 200.0)
+  expect fleet(tab).size == 7
 }
 
 test "a right click drops nothing" {
@@ -253,4 +284,16 @@ test "Escape abandons a finger's loop too, and shows no crosshair if it's held p
   tab.finger_up()
   tab.key_repeat("escape")
   expect fleet(tab).size == 7 and tab.count(css(".crosshair")) == 0
+}
+
+test "Ctrl+Z during a drag takes back the latest drop, and the drag goes on" {
+  set_time_limit(240s)
+  tab = open_paused()
+  tap(tab, 1000.0, 200.0)
+  begin_drag(tab, square[..3])
+  tab.press("ctrl+z")
+  expect tab.is_visible("Took back Instrument 5.") and forecast(tab) == ["Would be cut off"]
+  tab.point_at(canvas, 850.0, 320.0)
+  tab.pointer_up()
+  expect fleet(tab)[7..] == ["Sprat"]
 }

@@ -2,7 +2,7 @@
 import shading { Vec2, vec2 }
 import test_tabs { BrowserTab, css }
 import ./helpers {
-  draw_loop, fleet, open_empty, open_paused, pick, play, ring_stroke, tap_place, totals,
+  draw_loop, fleet, open_empty, open_paused, pick, play, ring_stroke, tap, tap_place, totals,
 }
 
 with test_tabs
@@ -150,4 +150,16 @@ test "keys that are held down take back one craft, and other keys with Z take ba
   for key in ["ctrl", "z"] { tab.key_down(key) }
   tab.key_repeat("z")
   expect fleet(tab)[7..] == ["5"]
+}
+
+test "the keys take nothing back while the key to the chart is open" {
+  set_time_limit(240s)
+  tab = open_paused()
+  tap(tab, 1000.0, 200.0)
+  tab.click("Key")
+  tab.press("ctrl+z")
+  expect fleet(tab) == opening_fleet + ["5"]
+  tab.click("Close the key")
+  tab.press("ctrl+z")
+  expect fleet(tab) == opening_fleet and tab.is_visible("Took back Instrument 5.")
 }

@@ -1,6 +1,9 @@
-// These use the opening fleet, which stays still where there's no GPU.
+// The wait for a craft's new order. These use the opening fleet, which is kept still.
+import shading { vec2 }
 import test_tabs { BrowserTab, css, open_tab }
-import ./helpers { canvas, fleet, press_all, tap }
+import ./helpers {
+  begin_drag, canvas, fleet, forecast, open_paused, pick, press_all, tap, tap_place,
+}
 
 with test_tabs
 
@@ -26,6 +29,30 @@ test "Cancel, Escape, closing the panel and a recall each end the wait" {
   expect not is_waiting(tab)
   tap(tab, 1000.0, 200.0)
   expect fleet(tab).size == 8
+}
+
+test "Escape closes the key to the chart, and leaves the wait alone" {
+  set_time_limit(240s)
+  tab = open_paused()
+  tap_place(tab, vec2(393, 343))
+  tab.click("New loop")
+  tab.click("Key")
+  expect tab.count(css("dialog")) == 1
+  tab.press("escape")
+  expect tab.count(css("dialog")) == 0 and tab.is_visible("Waiting for Pipit's new loop.")
+}
+
+test "while the page waits for a station, a drag is said to do nothing, and does nothing" {
+  set_time_limit(240s)
+  tab = open_paused()
+  pick(tab, "3")
+  tab.click("Move")
+  tab.point_at(canvas, 850.0, 200.0)
+  expect forecast(tab) == ["Would be cut off"]
+  begin_drag(tab, [(850.0, 200.0), (980.0, 200.0), (980.0, 320.0)])
+  expect forecast(tab) == []
+  tab.pointer_up()
+  expect fleet(tab).size == 7 and tab.is_visible("Waiting for Instrument 3's new station.")
 }
 
 test "the wait goes on while the panels are put away, and a tap on the headlines is no order" {

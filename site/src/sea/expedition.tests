@@ -1,5 +1,5 @@
 import ../rules/carrier { Spot }
-import ./helpers { use_up_numbers }
+import ./helpers { drop, launch, use_up_numbers }
 import ./opening
 
 test "an instrument sinks to its station, fills its memory, and charts nothing by itself" {
@@ -189,6 +189,31 @@ test "left alone, the opening fleet goes on bringing news from every instrument"
   }
 
   expect sea.chart.percent() >= 25
+}
+
+// These two tests pin exact counts, so that no change to how craft move or trade goes unnoticed.
+test "the opening fleet delivers exactly 564 readings in ten minutes, and 3,375 in an hour" {
+  var sea = opening.fleet()
+  _ = sea.advance(600)
+  expect sea.network.carriers[buoy].heard == 564 and sea.chart.entries.size == 118
+  _ = sea.advance(3000)
+  expect sea.network.carriers[buoy].heard == 3375
+}
+
+test "three like ovals first deliver in the 41st second, and exactly 375 readings in an hour" {
+  var sea = Expedition(), delivered_by = Map<Int, Int>()
+  for y in [F32(190), 450, 710] {
+    launch(edit sea, opening.oval(vec2(830, y), vec2(50, 145), 0), then_wait: 4)
+  }
+
+  drop(edit sea, vec2(835, 860))
+  for second in 1..=3600 {
+    _ = sea.advance(1)
+    delivered_by[second] = sea.network.carriers[buoy].heard
+  }
+
+  expect delivered_by[40] == 0 and delivered_by[41] > 0
+  expect delivered_by[600] == 64 and delivered_by[3600] == 375
 }
 
 type Order = drop(u8, u8) | launch(u8, u8) | recall(u8) | wait
