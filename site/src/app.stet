@@ -7,6 +7,7 @@ import extra/zoomable/buttons
 import widgets/shortcuts
 import widgets/toasts
 import ./page/crosshair { Crosshair }
+import ./page/drawing
 import ./page/forecast { Forecast }
 import ./page/helm
 import ./page/lens
@@ -43,8 +44,7 @@ task play {
     last_frame = now
     graphics.resize_to_display(canvas)
     helm.resize(F32(canvas.client_width), F32(canvas.client_height))
-    guides = if crosshair.is_shown { crosshair.preview() } else { helm.preview() }
-    world.seen_by(helm.sight.camera(), guides).draw(canvas)
+    world.seen_by(helm.sight.camera(), drawing.guides()).draw(canvas)
   }
 }
 

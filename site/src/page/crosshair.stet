@@ -2,20 +2,20 @@
 // which Enter then finishes.
 import shading { Vec2, vec2 }
 import widgets/shortcuts { Command }
-import ../picture/sketch { Sketch }
+import ./aim { Aim }
 import ./helm
 import ./names
 import ./news
 import ./world
 
-type Order = move(Vec2) | tap | lay_corner | abandon
+type Order = move(Vec2) | let_go | lay_corner | abandon
 
 const commands: List<Command<Order>> = [
   Command { id: :move(vec2(0, -1)), label: "Aim up", keys: "w" },
   Command { id: :move(vec2(-1, 0)), label: "Aim left", keys: "a" },
   Command { id: :move(vec2(0, 1)), label: "Aim down", keys: "s" },
   Command { id: :move(vec2(1, 0)), label: "Aim right", keys: "d" },
-  Command { id: :tap, label: "Drop, pick or launch", keys: "enter" },
+  Command { id: :let_go, label: "Drop, pick or launch", keys: "enter" },
   Command { id: :lay_corner, label: "Lay a corner of a loop", keys: "space" },
   Command { id: :abandon, label: "Abandon the loop", keys: "escape" },
 ]
@@ -27,8 +27,13 @@ var listener = shortcuts.Listener()
 // It belongs to the window and not to the chart, so it stays in sight however the view changes.
 var from_middle = Vec2.zero()
 live pixel = (helm.sight.window / 2 + @from_middle).max(Vec2.zero()).min(helm.sight.window)
-pub live place = helm.sight.to_trench(F64(@pixel.x), F64(@pixel.y))
-pub live stroke = @corners + [@place]
+live place = helm.sight.to_trench(F64(@pixel.x), F64(@pixel.y))
+
+pub live aimed_at: Aim = if @corners.is_empty() {
+  :place(@place, names.craft_at(@place))
+} else {
+  :stroke(@corners + [@place])
+}
 
 // It would hide the pointer's tap or loop, which letting go would still carry out.
 pub fn show() { @is_shown = not helm.is_in_use }
@@ -50,7 +55,7 @@ pub fn press(event: KeyEvent) {
   if not @is_shown { return show() }
   match order {
     :move(way) => move(way)
-    :tap => tap()
+    :let_go => let_go()
     :lay_corner => if world.takes_loops { @corners.push(@place) }
     :abandon => abandon()
   }
@@ -62,16 +67,12 @@ fn move(way: Vec2) {
   @from_middle = @pixel + way * step - window / 2
 }
 
-fn tap() {
-  if not @corners.is_empty() {
-    world.finish_loop(@stroke)
-    @corners.clear()
-  } else if not news.headlines_cover(F64(@pixel.x), F64(@pixel.y)) {
-    world.tap(@place, names.craft_at(@place))
-  }
+// As with a pointer, a loop may end on the headlines, but a tap there does nothing.
+fn let_go() {
+  if @corners.is_empty() and news.headlines_cover(F64(@pixel.x), F64(@pixel.y)) { return }
+  aim.let_go()
+  @corners.clear()
 }
-
-pub fn preview() -> Sketch { helm.guides_for(@stroke, @place) }
 
 pub view Crosshair() {
   if @is_shown {

@@ -2,9 +2,8 @@
 import shading { Vec2, vec2 }
 import ../sea/linkage { Linkage, State }
 import ../sea/outline
-import ../sea/path
 import ../sea/trench
-import ./crosshair
+import ./aim
 import ./helm
 import ./names { StateMark }
 import ./world
@@ -12,27 +11,24 @@ import ./world
 // The craft that's being given an order won't have its old loop any more.
 live others = Linkage(world.plan, without: world.awaited?.id)
 
-live stroke = if crosshair.is_shown { crosshair.stroke } else { helm.stroke }
-live aim = if crosshair.is_shown { some(crosshair.place) } else { helm.hovered }
-
-// This follows the fleet on every frame, so it's kept apart from the work of finding a link.
-live would_pick = world.awaited is none and @aim is some(at) and helm.craft_aimed_at(at) is not none
-
 // `state` is none for a loop that's too small.
 data Prospect { at: Vec2, state: State? }
 
-live prospect = if @stroke.size > 1 { of_loop() } else { of_station() }
+live prospect = of_intent()
 
-fn of_loop() -> Prospect? {
-  if not world.takes_loops { return none }
-  link = path.loop_along(@stroke).map(patrol => @others.link(:submersible, outline.of_loop(patrol)))
-  Prospect { at: try @stroke.last(), state: link?.state() }
-}
-
-fn of_station() -> Prospect? {
-  if not world.takes_taps or @would_pick { return none }
-  at = trench.in_open_water(try @aim)
-  Prospect { at, state: @others.link(:instrument, outline.of_place(at)).state() }
+fn of_intent() -> Prospect? {
+  match try aim.intent {
+    :pick(_, _) => none
+    :drop(near) | :move(near, _) => {
+      at = trench.in_open_water(near)
+      Prospect { at, state: @others.link(:instrument, outline.of_place(at)).state() }
+    }
+    :launch(stroke, patrol) | :give_loop(stroke, patrol, _) => {
+      link = @others.link(:submersible, outline.of_loop(patrol))
+      Prospect { at: try stroke.last(), state: link.state() }
+    }
+    :too_small(stroke) => Prospect { at: try stroke.last(), state: none }
+  }
 }
 
 table wording(state: State?) -> Str {

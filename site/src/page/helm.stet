@@ -1,32 +1,37 @@
-// What the pointer does. A tap drops an instrument or picks a craft, a drag draws a loop, and the
-// wheel, a pinch or a drag with Shift moves the view.
-import shading { Vec2, gray, vec2 }
+// What the pointer does. A tap or a drag takes aim and lets go, and the wheel, a pinch or a drag
+// with Shift moves the view.
+import shading { Vec2, vec2 }
 import extra/gestures { Motion, Pointers }
-import ../picture/sketch { Sketch }
 import ../rules/carrier { CarrierId }
-import ../sea/chart
-import ../sea/trench
+import ./aim { Aim }
 import ./lens { Lens }
 import ./names
 import ./news
-import ./world
+
+// A pointer is `free` while it rests or moves the view. A tap is on the craft that was there when
+// it began, which may have swum on by the time it ends. The rest of a tap or a drag that's been
+// `abandoned` does nothing.
+type Gesture = free | tap(at: Vec2, craft: CarrierId?) | drag(stroke: List<Vec2>) | abandoned
+
+// What the pointer is over. A drag may cross anything, but a tap only counts on the chart.
+type Surface = chart | headlines | nothing
 
 pub var sight = Lens {}
 var pointers = Pointers.new()
-pub var stroke: List<Vec2> = []
+var gesture = Gesture.free
+var surface = Surface.nothing
+pub live is_in_use = @gesture is not :free
 
 // The pointer is kept in the window's pixels, so the place that's under it follows the view.
 var pixel = (0.0, 0.0)
-var is_hovering = false
 live under_pointer = @sight.to_trench(@pixel.0, @pixel.1)
-pub live hovered = if @is_hovering { some(@under_pointer) } else { none }
 
-// A tap is on what was there when it began, since a craft may have swum on by the time it ends.
-var pressed_craft: CarrierId? = none
-
-// An abandoned tap or drag lasts until the pointer is lifted.
-var is_abandoned = false
-pub live is_in_use = @is_abandoned or not @stroke.is_empty()
+pub live aimed_at: Aim? = match @gesture {
+  :free if @surface == :chart => :place(@under_pointer, names.craft_at(@under_pointer))
+  :tap(at, craft) if @surface == :chart => :place(at, craft)
+  :drag(stroke) => :stroke(stroke)
+  else => none
+}
 
 pub fn resize(width: F32, height: F32) {
   window = vec2(max(width, 1), max(height, 1))
@@ -41,8 +46,8 @@ pub fn resize(width: F32, height: F32) {
 // A tap or a loop that's under way keeps up with the pointer, as the chart moves beneath it.
 pub fn follow(motion: Motion) {
   @sight.follow(motion)
-  if @stroke.size == 1 { begin_tap() }
-  if @stroke.size > 1 { @stroke.push(@under_pointer) }
+  if @gesture is :tap(_, _) { begin_tap() }
+  if edit @gesture is :drag(stroke) { stroke.push(@under_pointer) }
 }
 
 pub fn zoom(scale: F64) {
@@ -51,80 +56,47 @@ pub fn zoom(scale: F64) {
 
 fn point(event: PointerEvent) {
   @pixel = (event.x, event.y)
-  @is_hovering = not news.headlines_cover(event.client_x, event.client_y)
+  @surface = if news.headlines_cover(event.client_x, event.client_y) { :headlines } else { :chart }
 }
 
 fn begin_tap() {
-  (@stroke, @pressed_craft) = ([@under_pointer], names.craft_at(@under_pointer))
-}
-
-// The craft that a tap there would pick, or that the tap that's under way will.
-pub fn craft_aimed_at(at: Vec2) -> CarrierId? {
-  if @stroke.size == 1 { @pressed_craft } else { names.craft_at(at) }
+  @gesture = :tap(@under_pointer, names.craft_at(@under_pointer))
 }
 
 pub fn press(event: PointerEvent) {
   @pointers.press(event)
   point(event)
-  end_gesture()
+  @gesture = :free
   if @pointers.count() == 1 and event.button == 0 and not event.shift { begin_tap() }
 }
 
 pub fn move(event: PointerEvent) {
-  if @is_abandoned { return }
+  if @gesture is :abandoned { return }
   moved = @pointers.move(event)
 
   // A tap lands where it began, though the pointer may wobble.
-  if moved is not none or @stroke.size != 1 { point(event) }
+  if moved is none and @gesture is :tap(_, _) { return }
+  point(event)
   motion = moved else return
-  if @stroke.is_empty() { follow(motion) } else { @stroke.push(@under_pointer) }
+  if @gesture is :tap(start, _) { @gesture = :drag([start]) }
+  if edit @gesture is :drag(stroke) { stroke.push(@under_pointer) } else { follow(motion) }
 }
 
 pub fn lift(event: PointerEvent) {
   @pointers.lift(event)
-  if @stroke.size == 1 and @is_hovering { world.tap(@stroke[0], @pressed_craft) }
-  if @stroke.size > 1 { world.finish_loop(@stroke) }
-  end_gesture()
+  if @gesture is :tap(_, _) | :drag(_) { aim.let_go() }
+  @gesture = :free
 }
 
 pub fn cancel(event: PointerEvent) {
   @pointers.cancel(event)
-  end_gesture()
+  @gesture = :free
 }
 
-fn end_gesture() {
-  @stroke.clear()
-  @is_abandoned = false
-}
-
-// The rest of the gesture does nothing.
+// Once it's lifted, the pointer aims at nothing until it next moves.
 pub fn abandon() {
-  if @is_in_use { (@is_abandoned, @is_hovering) = (true, false) }
+  if @is_in_use { (@gesture, @surface) = (:abandoned, :nothing) }
   @pointers = Pointers.new()
-  @stroke.clear()
 }
 
-pub fn leave() { @is_hovering = false }
-
-pub fn preview() -> Sketch { guides_for(@stroke, @hovered) }
-
-// Shows the loop that's being drawn, or else what an instrument would reach from the aim.
-pub fn guides_for(drawn: [Vec2], aim: Vec2?) -> Sketch {
-  var guides = Sketch()
-  if drawn.size > 1 and not world.takes_loops { return guides }
-  for k in 1..drawn.size {
-    guides.line(trench.in_open_water(drawn[k - 1]), trench.in_open_water(drawn[k]), 1.8, gray(0.9))
-  }
-
-  if drawn.size > 1 {
-    for id, _ in world.sea.network.carriers { world.show_range(edit guides, id) }
-  } else if aim is some(at) and trench.is_water(at) and world.takes_taps {
-    if world.awaited is none and craft_aimed_at(at) is some(id) {
-      world.show_range(edit guides, id)
-    } else {
-      guides.ring(trench.in_open_water(at), chart.reach, gray(0.07))
-    }
-  }
-
-  guides
-}
+pub fn leave() { @surface = :nothing }

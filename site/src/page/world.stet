@@ -13,8 +13,8 @@ import ../sea/craft { Craft }
 import ../sea/expedition { Expedition }
 import ../sea/linkage
 import ../sea/opening
-import ../sea/path
 import ../sea/tracking { Follower }
+import ./aim { Intent }
 
 pub var sea = under_way()
 pub var speed = 1
@@ -90,39 +90,31 @@ pub fn craft_near(at: Vec2) -> CarrierId? {
   if (nearest.at - at).length() < 32 { nearest.id } else { none }
 }
 
-pub fn tap(at: Vec2, craft: CarrierId?) {
-  if not @takes_taps { return }
-  if @awaited?.id is some(id) {
-    @sea.move_instrument(id, at)
-    return plan_changed()
-  }
-
-  @selected = craft
-  if craft is not none {
-    @shows_panels = true
-  } else if @sea.drop_instrument(at) is none {
-    toasts.show("Every instrument is in the water. Tap one to recall it.")
-  } else {
-    plan_changed()
-  }
-}
-
-pub fn finish_loop(stroke: [Vec2]) {
-  if not @takes_loops { return }
-  patrol = path.loop_along(stroke) else {
-    toasts.show("That loop is too small to patrol.")
-    return
-  }
-
-  if @awaited?.id is some(id) {
-    @sea.give_loop(id, patrol)
-    return plan_changed()
-  }
-
-  if @sea.launch(patrol) is none {
-    toasts.show("Every submersible is in the water. Tap one to recall it.")
-  } else {
-    plan_changed()
+pub fn carry_out(intent: Intent) {
+  match intent {
+    :pick(_, craft) => (@selected, @shows_panels) = (craft, true)
+    :drop(at) => {
+      @selected = none
+      if @sea.drop_instrument(at) is none {
+        toasts.show("Every instrument is in the water. Tap one to recall it.")
+      } else {
+        plan_changed()
+      }
+    }
+    :move(at, instrument) => {
+      @sea.move_instrument(instrument, at)
+      plan_changed()
+    }
+    :launch(_, patrol) => if @sea.launch(patrol) is none {
+      toasts.show("Every submersible is in the water. Tap one to recall it.")
+    } else {
+      plan_changed()
+    }
+    :give_loop(_, patrol, submersible) => {
+      @sea.give_loop(submersible, patrol)
+      plan_changed()
+    }
+    :too_small(_) => toasts.show("That loop is too small to patrol.")
   }
 }
 
