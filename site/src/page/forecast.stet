@@ -9,7 +9,7 @@ import ./names { StateMark }
 import ./world
 
 // The craft that's being given an order won't have its old loop any more.
-live others = Linkage(world.plan, without: world.awaited?.id)
+live others = Linkage(world.layout, without: world.awaited?.id)
 
 // `state` is none for a loop that's too small.
 data Prospect { at: Vec2, state: State? }

@@ -31,15 +31,9 @@ pub var awaited: Awaited? = none
 pub live takes_loops = @awaited?.kind != :instrument
 pub live takes_taps = @awaited?.kind != :submersible
 
-// The fleet as it was after the latest order or undo. Links go by this, so that they aren't worked
-// out on every frame.
-pub var plan = @sea.fleet
-pub live links = linkage.links_of(@plan)
-
-fn plan_changed() {
-  @plan = @sea.fleet
-  stop_waiting()
-}
+// This stays the same from frame to frame, so links are only worked out again after an order.
+pub live layout = @sea.layout
+pub live links = linkage.links_of(@layout)
 
 // The first screen should already have some color, and readings on the move.
 fn under_way() -> Expedition {
@@ -70,13 +64,12 @@ pub fn stop_waiting() { @awaited = none }
 
 pub fn recall(id: CarrierId) {
   @sea.recall(id)
-  plan_changed()
+  stop_waiting()
 }
 
 // A wait for another craft's order goes on.
 pub fn undo() {
   craft = @sea.undo() else return
-  @plan = @sea.fleet
   if @selected == craft.id { close_panel() }
   if @sea.craft(craft.id) is none {
     toasts.show("Took back {craft.name}.")
@@ -97,22 +90,18 @@ pub fn carry_out(intent: Intent) {
       @selected = none
       if @sea.drop_instrument(at) is none {
         toasts.show("Every instrument is in the water. Tap one to recall it.")
-      } else {
-        plan_changed()
       }
     }
     :move(at, instrument) => {
       @sea.move_instrument(instrument, at)
-      plan_changed()
+      stop_waiting()
     }
     :launch(_, patrol) => if @sea.launch(patrol) is none {
       toasts.show("Every submersible is in the water. Tap one to recall it.")
-    } else {
-      plan_changed()
     }
     :give_loop(_, patrol, submersible) => {
       @sea.give_loop(submersible, patrol)
-      plan_changed()
+      stop_waiting()
     }
     :too_small(_) => toasts.show("That loop is too small to patrol.")
   }

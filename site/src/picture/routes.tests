@@ -4,7 +4,7 @@ import ./sketch { is_like, seen_at }
 
 fn drawn(sea: Expedition, picked: CarrierId? = none) -> Sketch {
   var sketch = Sketch()
-  sketch_all(edit sketch, sea, linkage.links_of(sea.fleet), picked)
+  sketch_all(edit sketch, sea, linkage.links_of(sea.layout), picked)
   sketch
 }
 

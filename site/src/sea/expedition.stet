@@ -5,6 +5,7 @@ import ../rules/network { Network, buoy }
 import ./chart { Chart }
 import ./craft { Craft, Job }
 import ./joins
+import ./layout { Layout }
 import ./meetings { Event }
 import ./outline { spot }
 import ./path { Path }
@@ -27,6 +28,7 @@ pub const most_submersibles = names.size
 pub type Expedition {
   pub readonly network: Network,
   pub readonly fleet: List<Craft> = [],
+  pub readonly layout: Layout = Layout {},
   pub readonly chart: Chart = Chart(),
   pub readonly time: F64 = 0.0,
   seconds_since_beat: F32 = 0,
@@ -58,7 +60,7 @@ pub fn Expedition.drop_instrument(edit self, near: Vec2) -> CarrierId? {
   job = Job.survey(@chart.plan_survey(station))
   @fleet.push(Craft { id, name, job, at, course: path.between(at, station) })
   @undoable.push(id)
-  @find_stops()
+  @lay_out()
   id
 }
 
@@ -69,7 +71,7 @@ pub fn Expedition.launch(edit self, patrol: Path) -> CarrierId? {
   id = @network.join(:submersible, spot(at))
   @fleet.push(Craft { id, name, job: :patrol(patrol), at, course: path.between(at, patrol.at(0)) })
   @undoable.push(id)
-  @find_stops()
+  @lay_out()
   id
 }
 
@@ -91,7 +93,7 @@ fn Expedition.send_out(edit self, id: CarrierId, kind: Kind, job: Job, destinati
     }
   }
 
-  @find_stops()
+  @lay_out()
 }
 
 pub fn Expedition.recall(edit self, id: CarrierId) {
@@ -105,7 +107,7 @@ fn Expedition.send_home(edit self, id: CarrierId) {
     if craft.id == id { craft.recall() }
   }
 
-  @find_stops()
+  @lay_out()
 }
 
 // Nothing that's been done so far can be taken back.
@@ -134,7 +136,7 @@ pub fn Expedition.undo(edit self) -> Craft? {
   meetings.discard_all(edit @network, id)
   if @network.lift_out(id) {
     @fleet.retain(craft => craft.id != id)
-    @find_stops()
+    @lay_out()
   } else {
     @send_home(id)
   }
@@ -142,9 +144,11 @@ pub fn Expedition.undo(edit self) -> Craft? {
   taken
 }
 
-fn Expedition.find_stops(edit self) {
-  listeners = @fleet.filter_map(craft => spot(try craft.station())) + [spot(trench.hydrophone)]
-  joins_of = joins.of_fleet(@fleet)
+// The layout is slow to work out, and only an order or an undo changes it.
+fn Expedition.lay_out(edit self) {
+  @layout = layout.of_fleet(@fleet)
+  listeners = @layout.stations.map(station => spot(station.at)) + [spot(trench.hydrophone)]
+  joins_of = joins.of_layout(@layout)
   for edit craft in @fleet {
     craft.joins = joins_of.get(craft.id) else []
     if craft.job is :patrol(patrol) {

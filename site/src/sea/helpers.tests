@@ -85,7 +85,8 @@ pub fn somewhere(edit rng: Rng) -> Vec2 {
 
 // What the panel of each craft that has a link says of it.
 pub fn sentences(sea: Expedition) -> List<Text> {
-  linkage.links_of(sea.fleet).values().map(link => link.sentence())
+  links = linkage.links_of(sea.layout)
+  sea.fleet.filter_map(craft => links.get(craft.id)?.sentence())
 }
 
 pub const ten_minutes = 10 * 60

@@ -85,7 +85,7 @@ test "a submersible's joins are the same whether or not it's linked" {
 
   linked = sea.fleet[2..].map(craft => copy craft.joins)
   sea.recall(1)
-  expect linkage.links_of(sea.fleet).all((_, link) => link.state() == :cut_off)
+  expect linkage.links_of(sea.layout).all((_, link) => link.state() == :cut_off)
   expect sea.fleet[2..].map(craft => copy craft.joins) == linked and linked[0].size == 2
 }
 

@@ -1,11 +1,8 @@
 // Which loops and stations lead to the buoy. This is for the viewer, and the Expedition never asks.
 import ../rules/carrier { CarrierId, Kind, range }
-import ./craft { Craft }
+import ./layout { Layout, Loop, buoy, firm_join, reaches_the_buoy }
 import ./outline { Gap, Outline }
 import ./trench
-
-// Two loops that are further apart than this, but still in range, only join weakly.
-pub const firm_join = 40
 
 pub type State = linked | weak | cut_off
 
@@ -24,8 +21,6 @@ pub fn Link.state(self) -> State {
   }
 }
 
-data Loop { name: Text, outline: Outline }
-
 // `through` begins with the name of the loop that the route starts from.
 data Route { start: Int, through: List<Text> }
 
@@ -33,29 +28,17 @@ data Route { start: Int, through: List<Text> }
 pub type Linkage { loops: List<Loop>, firm_routes: List<Route>, routes: List<Route> }
 
 // A loop that's about to be replaced can be left out.
-pub fn Linkage.new(fleet: [Craft], without: CarrierId? = none) -> Linkage {
-  loops = fleet
-    .filter(craft => craft.kind() == :submersible and craft.id != without)
-    .filter_map(craft => Loop { name: craft.name, outline: try outline_of(craft) })
+pub fn Linkage.new(layout: Layout, without: CarrierId? = none) -> Linkage {
+  loops = layout.loops.filter(patrol => patrol.id != without)
   (firm_routes, routes) = (routes_up(loops, firm_join), routes_up(loops, range))
   Linkage { loops, firm_routes, routes }
 }
-
-// A recalled craft has neither a loop nor a station.
-fn outline_of(craft: Craft) -> Outline? {
-  if craft.job is :patrol(patrol) and craft.stage != :homeward { return outline.of_loop(patrol) }
-  outline.of_place(try craft.station())
-}
-
-fn buoy() -> Outline { outline.of_place(trench.hydrophone) }
 
 // Spreads out from the buoy, one join at a time.
 fn routes_up(loops: [Loop], join: Int) -> List<Route> {
   var routes = List<Route>(), next = 0
   for start, patrol in loops {
-    if patrol.outline.is_within(range, buoy()) {
-      routes.push(Route { start, through: [patrol.name] })
-    }
+    if patrol.reaches_the_buoy { routes.push(Route { start, through: [patrol.name] }) }
   }
 
   while next < routes.size {
@@ -75,7 +58,7 @@ fn routes_up(loops: [Loop], join: Int) -> List<Route> {
 // The link of a loop or a station, whether or not it's in the fleet. One that is can't come out as
 // linked through itself, since the next loop on its way has a shorter route.
 pub fn Linkage.link(self, kind: Kind, shape: Outline) -> Link {
-  if shape.is_within(range, buoy()) { return :linked([]) }
+  if reaches_the_buoy(shape) { return :linked([]) }
   join = if kind == :submersible { firm_join } else { range }
   if @first_within(@firm_routes, join, shape) is some(through) { return :linked(through) }
   if @first_within(@routes, range, shape) is some(through) { return :weak(through) }
@@ -94,11 +77,15 @@ fn Linkage.first_within(self, routes: [Route], distance: Int, shape: Outline) ->
 }
 
 // The link of each craft that hasn't been recalled.
-pub fn links_of(fleet: [Craft]) -> Map<CarrierId, Link> {
-  linkage = Linkage(fleet)
+pub fn links_of(layout: Layout) -> Map<CarrierId, Link> {
+  linkage = Linkage(layout)
   var links = Map<CarrierId, Link>()
-  for craft in fleet {
-    if outline_of(craft) is some(shape) { links[craft.id] = linkage.link(craft.kind(), shape) }
+  for patrol in layout.loops {
+    links[patrol.id] = linkage.link(:submersible, patrol.outline)
+  }
+
+  for station in layout.stations {
+    links[station.id] = linkage.link(:instrument, outline.of_place(station.at))
   }
 
   links

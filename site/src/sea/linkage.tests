@@ -31,7 +31,7 @@ test "a recalled craft has no link, and cuts off those below it at once" {
   sea.recall(1)
   expect sentences(sea) == ["Cut off, 2,410 m from the buoy.", "Cut off, 4,890 m from the buoy."]
   sea.recall(3)
-  expect links_of(sea.fleet).keys() == [2]
+  expect links_of(sea.layout).keys() == [2]
 }
 
 test "a station reaches the buoy from 960 m, and no further" {
@@ -66,10 +66,10 @@ test last_of_levels {
 }
 
 test "a loop that's about to be replaced doesn't count toward the new one" {
-  fleet = two_rings(310).fleet
+  rings = two_rings(310).layout
   drawn = outline.of_loop(ring(480))
-  expect Linkage(fleet).link(:submersible, drawn).state() == :linked
-  expect Linkage(fleet, without: 1).link(:submersible, drawn).state() == :cut_off
+  expect Linkage(rings).link(:submersible, drawn).state() == :linked
+  expect Linkage(rings, without: 1).link(:submersible, drawn).state() == :cut_off
 }
 
 // A slow model, from README.md's rules on links and not from linkage.stet. The buoy is a Part too.
@@ -111,8 +111,8 @@ test "any fleet's links agree with a slow model" (seed: u32) {
   recalled = 1 + rng.below(sea.fleet.size)
   sea.recall(recalled)
   working = sea.fleet.filter(craft => craft.id != recalled)
-  links = links_of(sea.fleet)
-  expect links.keys() == working.map(craft => craft.id)
+  links = links_of(sea.layout)
+  expect links.keys().sorted() == working.map(craft => craft.id)
 
   var parts: List<Part> = [Part { name: "", kind: :buoy, shape: outline.of_place(vec2(800, 34)) }]
   for craft in working {

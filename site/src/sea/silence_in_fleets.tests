@@ -189,7 +189,7 @@ test "a fleet is heard, though two of its busy submersibles start out of step" {
 
 // ## What the page says of a link is true
 
-fn state_of(sea: Expedition, id: CarrierId) -> State { linkage.links_of(sea.fleet)[id].state() }
+fn state_of(sea: Expedition, id: CarrierId) -> State { linkage.links_of(sea.layout)[id].state() }
 
 // A loop hangs from the buoy with a station below it. One of those two is moved down a unit at a
 // time, and this returns the last loop and station that reach, and then the first that don't.
@@ -256,7 +256,7 @@ fn longest_silence_after_orders(seed: Int) -> Int {
   // The first loop may have gone by now.
   sea.give_loop(2, ring(140))
   while sea.fleet.any(craft => craft.stage != :working) { _ = sea.advance(1) }
-  links = linkage.links_of(sea.fleet)
+  links = linkage.links_of(sea.layout)
   linked =
     sea.fleet.filter(craft => craft.kind() == :instrument and links[craft.id].state() == :linked)
   vigil = keep_vigil(edit sea, linked.map(craft => craft.id), 30)
@@ -289,7 +289,7 @@ fn longest_silence_in_a_stretched_chain(seed: Int) -> Int {
   }
 
   silence = longest_silence(edit sea, stations, 30)
-  expect linkage.links_of(sea.fleet).all((_, link) => link.state() == :linked)
+  expect linkage.links_of(sea.layout).all((_, link) => link.state() == :linked)
   silence
 }
 

@@ -93,7 +93,7 @@ fn longest_silence_below_a_long_pair(seed: Int, minutes: Int) -> Int {
   pair = long_pair(edit rng)
   var sea = launched_anyhow(edit rng, pair)
   station = lowest_point(pair[1]) + vec2(0, between(edit rng, 0, 79))
-  expect is_linked_through_two_at_most(Linkage(sea.fleet), station)
+  expect is_linked_through_two_at_most(Linkage(sea.layout), station)
   longest_silence(edit sea, [station], minutes)
 }
 
@@ -119,7 +119,7 @@ fn longest_silence_in_a_tangle(seed: Int, minutes: Int) -> Int {
     patrol.points[rng.below(patrol.points.size)]
   })
 
-  links = Linkage(sea.fleet)
+  links = Linkage(sea.layout)
   expect stations.all(station => is_linked_through_two_at_most(links, station))
   longest_silence(edit sea, stations, minutes)
 }
@@ -186,7 +186,7 @@ fn longest_silence_among_dead_ends(seed: Int, minutes: Int) -> Int {
   }
 
   var sea = launched_anyhow(edit rng, loops)
-  expect linkage.links_of(sea.fleet).all((_, link) => link.state() == :linked)
+  expect linkage.links_of(sea.layout).all((_, link) => link.state() == :linked)
   longest_silence(edit sea, [vec2(835, 864)], minutes)
 }
 
