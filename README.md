@@ -250,7 +250,7 @@ It has only been run on Chromium's software GPU, so its frame rate on a real one
 
 In site/src, rules/ has the proved rules, sea/ the simulation, picture/ the drawing, and page/ the
 controls. Start with rules/network.stet and sea/expedition.stet. Links are in sea/linkage.stet,
-and the places where submersibles wait are in sea/joins.stet.
+and the places where submersibles wait are in sea/stops.stet.
 
 The page uses Stet's look, icons, toasts, dialog, gestures, shortcuts and zoom buttons. It leaves
 out the `Zoomable` frame, where a drag pans instead of drawing, and the shortcuts' help sheet, since

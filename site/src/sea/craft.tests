@@ -73,7 +73,7 @@ test "a craft never jumps or runs aground, wherever it's sent and however soon i
     if is_a_loop and path.loop_along(stroke) is some(patrol) {
       craft.set_out(:patrol(patrol), patrol.at(0))
     } else {
-      craft.set_out(:survey([]), trench.in_open_water(stroke[0]))
+      craft.set_out(:survey(Survey {}), trench.in_open_water(stroke[0]))
     }
 
     swim_smoothly(edit craft, Int(frames) * 5)

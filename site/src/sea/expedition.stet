@@ -4,15 +4,14 @@ import ../rules/carrier { CarrierId, Kind }
 import ../rules/network { Network, buoy }
 import ./chart { Chart }
 import ./craft { Craft, Job }
-import ./joins
 import ./layout { Layout }
-import ./meetings { Event }
+import ./meetings { Event, beat_seconds }
 import ./outline { spot }
 import ./path { Path }
+import ./stops { Places }
+import ./survey { Survey }
 import ./trench
 
-pub const beats_per_second = 8
-const beat_seconds: F32 = 1 / F32(beats_per_second)
 const beats_per_reading = 16
 
 pub const most_instruments = 16
@@ -57,7 +56,7 @@ pub fn Expedition.drop_instrument(edit self, near: Vec2) -> CarrierId? {
   id = @network.join(:instrument, spot(at))
   @instruments_dropped += 1
   name = "Instrument {@instruments_dropped}"
-  job = Job.survey(@chart.plan_survey(station))
+  job = Job.survey(Survey { patches: @chart.plan_survey(station) })
   @fleet.push(Craft { id, name, job, at, course: path.between(at, station) })
   @undoable.push(id)
   @lay_out()
@@ -80,7 +79,7 @@ pub fn Expedition.give_loop(edit self, submersible: CarrierId, patrol: Path) {
 }
 
 pub fn Expedition.move_instrument(edit self, instrument: CarrierId, near: Vec2) {
-  @send_out(instrument, :instrument, :survey([]), trench.in_open_water(near))
+  @send_out(instrument, :instrument, :survey(Survey {}), trench.in_open_water(near))
 }
 
 // A recalled craft takes no order, and nor does one of the other kind.
@@ -147,14 +146,8 @@ pub fn Expedition.undo(edit self) -> Craft? {
 // The layout is slow to work out, and only an order or an undo changes it.
 fn Expedition.lay_out(edit self) {
   @layout = layout.of_fleet(@fleet)
-  listeners = @layout.stations.map(station => spot(station.at)) + [spot(trench.hydrophone)]
-  joins_of = joins.of_layout(@layout)
-  for edit craft in @fleet {
-    craft.joins = joins_of.get(craft.id) else []
-    if craft.job is :patrol(patrol) {
-      craft.grazes = listeners.filter_map(listener => outline.graze(patrol, listener)).sorted()
-    }
-  }
+  places = stops.places_in(@layout)
+  for edit craft in @fleet { craft.stops.places = places.get(craft.id) else Places {} }
 }
 
 // ## Time
@@ -189,12 +182,7 @@ fn Expedition.beat(edit self) -> List<Event> {
   docked = @fleet.filter(craft => craft.is_home()).map(craft => craft.id)
   meetings.hold(edit @network, edit events, docked)
   for event in events { @respond_to(event) }
-  for edit craft in @fleet {
-    craft.count_a_beat(@network)
-    sighted_at = @network.carriers[craft.id].sighting?.beat else 0
-    craft.seconds_since_sighting = F32(@network.now - sighted_at) * beat_seconds
-  }
-
+  for edit craft in @fleet { craft.count_a_beat(@network) }
   for id in docked {
     if @network.leave(id) { @fleet.retain(craft => craft.id != id) }
   }
@@ -226,6 +214,6 @@ fn Expedition.respond_to(edit self, event: Event) {
 
 fn Expedition.linger(edit self, a: CarrierId, b: CarrierId) {
   for edit craft in @fleet {
-    if craft.id == a or craft.id == b { craft.seconds_since_trade = 0 }
+    if craft.id == a or craft.id == b { craft.pace.note_a_trade() }
   }
 }

@@ -292,7 +292,7 @@ test "two submersibles on one loop drift apart, and each slows down while it tra
   // A second may begin on any beat, since a burst of trades is over within two seconds.
   for start in 0..track.size - 8 {
     second = track[start..start + 9]
-    if second.all(craft => craft.pause is none) {
+    if second.all(craft => craft.stops.pause is none) {
       slowest = min(slowest, (second[8].at - second[0].at).length())
     }
   }

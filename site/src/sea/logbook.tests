@@ -8,6 +8,7 @@ import ./craft { Craft }
 import ./expedition { Expedition }
 import ./meetings { Event }
 import ./opening
+import ./stops { Stops }
 import ./trench
 import ./chart
 
@@ -98,7 +99,7 @@ fn Logbook.undo(edit self) {
   // A submersible no longer stops for a station or a loop that's gone.
   for craft in before.fleet.filter(other => other.id != id) {
     expect @sea.craft(craft.id)
-        .map(kept => Craft { ..kept, grazes: craft.grazes, joins: craft.joins })
+        .map(kept => Craft { ..kept, stops: Stops { ..kept.stops, places: craft.stops.places } })
       == craft
   }
 

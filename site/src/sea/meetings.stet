@@ -1,7 +1,12 @@
-// What carriers do on each beat of the clock. A meeting moves one reading each way on a beat, so a
-// brief one may not be long enough for everything.
+// What carriers do on each beat of the clock.
 import ../rules/carrier { CarrierId, ReadingId }
 import ../rules/network { Network, buoy }
+
+pub const beats_per_second = 8
+pub const beat_seconds: F32 = 1 / F32(beats_per_second)
+
+// A meeting moves one copy each way on a beat, so a brief one may not be long enough for them all.
+pub const seconds_per_copy = beat_seconds
 
 pub type Event =
   | recorded(source: CarrierId, reading: ReadingId, patch: Int)

@@ -1,7 +1,7 @@
 // Every Spot at which the Network could find a craft that's on its loop or station. Range goes by
 // Spots, so links are measured between these, or a near miss could be called wrongly.
 import shading { Vec2, floor, sqrt, vec2 }
-import ../rules/carrier { Spot, range }
+import ../rules/carrier { Spot }
 import ./path { Path }
 
 // Each Spot touches the one before it, at least by a corner.
@@ -36,7 +36,7 @@ pub fn of_loop(patrol: Path) -> Outline {
 }
 
 // A distance along the loop for each Spot that one of its straight legs passes through, in order.
-fn one_in_each_spot(patrol: Path, leg: Int) -> List<F32> {
+pub fn one_in_each_spot(patrol: Path, leg: Int) -> List<F32> {
   (from, to) = (patrol.points[leg], patrol.points[leg + 1])
   var edges: List<F32> = [0, 1]
   for (start, end) in [(from.x, to.x), (from.y, to.y)] {
@@ -49,23 +49,6 @@ fn one_in_each_spot(patrol: Path, leg: Int) -> List<F32> {
 
   edges.sort()
   List.filled_by(edges.size - 1, k => (F32(leg) + (edges[k] + edges[k + 1]) / 2) * path.spacing)
-}
-
-// A loop grazes a place if it comes in range so briefly that a craft could slip by between two
-// beats. This returns a distance along it that's in range. Two whole legs take longer than a beat.
-pub fn graze(patrol: Path, listener: Spot) -> F32? {
-  var first: F32? = none, points_in_range = 0
-  for leg in 0..patrol.points.size - 1 {
-    start = spot(patrol.points[leg])
-    points_in_range = if start.is_within(range, listener) { points_in_range + 1 } else { 0 }
-    if points_in_range == 3 { return none }
-    if first is none and start.is_within(range + 10, listener) {
-      first = one_in_each_spot(patrol, leg)
-        .first_where(distance => spot(patrol.at(distance)).is_within(range, listener))
-    }
-  }
-
-  first
 }
 
 pub fn Outline.is_within(self, distance: Int, other: Outline) -> Bool {

@@ -1,8 +1,8 @@
 // What the viewer is told about one reading or one craft. No carrier knows this much.
 import ../rules/carrier { CarrierId, ReadingId }
 import ./craft { Craft }
-import ./expedition { Expedition, beats_per_second }
-import ./meetings { Event }
+import ./expedition { Expedition }
+import ./meetings { Event, beats_per_second }
 
 pub data Share { key holder: CarrierId, name: Text, permits: Int }
 

@@ -94,8 +94,8 @@ test "a submersible no longer stops for a station that has been taken back" {
   var sea = Expedition()
   _ = sea.launch(ring(400))
   drop(edit sea, vec2(830, 557))
-  expect sea.fleet[0].grazes.size == 1
+  expect sea.fleet[0].stops.places.grazes.size == 1
   _ = sea.advance(each(F32(0), 30))
   _ = sea.undo()
-  expect sea.fleet[0].grazes.is_empty()
+  expect sea.fleet[0].stops.places.grazes.is_empty()
 }

@@ -1,20 +1,34 @@
-// When a submersible waits at a join, and what ends the wait.
 import random
 import shading { vec2 }
 import ./expedition { Expedition }
-import ./helpers { launch, launched_anyhow, loop_through, zigzag }
+import ./helpers { drop, launch, launched_anyhow, loop_through, ring, zigzag }
 import ./linkage
 import ./opening
 
 const minnow = 1
 const pipit = 2
 
+test "a submersible stops for half a second where it grazes a station, in range of it" {
+  var sea = Expedition()
+  launch(edit sea, ring(400))
+  instrument = drop(edit sea, vec2(830, 557))
+  while sea.fleet[0].stops.pause is not some(:at_graze(_)) { _ = sea.advance(0.125) }
+  stop = sea.place_of(minnow)
+  for _ in 0..3 {
+    _ = sea.advance(0.125)
+    expect sea.place_of(minnow) == stop and sea.network.are_in_range(minnow, instrument)
+  }
+
+  _ = sea.advance(0.125)
+  expect sea.place_of(minnow) != stop
+}
+
 // The lower submersible has just stopped, and the upper is out of range.
 fn waiting_pair() -> Expedition {
   var sea = Expedition()
   launch(edit sea, loop_through(zigzag))
   launch(edit sea, loop_through(zigzag.map(corner => corner + vec2(0, 210))))
-  while sea.fleet[1].pause is not some(:at_join(_, _)) { _ = sea.advance(0.125) }
+  while sea.fleet[1].stops.pause is not some(:at_join(_, _)) { _ = sea.advance(0.125) }
   sea
 }
 
@@ -69,7 +83,7 @@ test "a wait ends when the other submersible is taken back" {
     launch(edit sea, opening.oval(vec2(830, y), vec2(50, 110), 0))
   }
 
-  while sea.fleet[0].pause is not some(:at_join(_, _)) { _ = sea.advance(0.125) }
+  while sea.fleet[0].stops.pause is not some(:at_join(_, _)) { _ = sea.advance(0.125) }
   stop = sea.place_of(1)
   _ = sea.undo()
   _ = sea.advance(1)
@@ -83,10 +97,11 @@ test "a submersible's joins are the same whether or not it's linked" {
     launch(edit sea, opening.oval(vec2(830, y), vec2(60, 80), 0))
   }
 
-  linked = sea.fleet[2..].map(craft => copy craft.joins)
+  linked = sea.fleet[2..].map(craft => copy craft.stops.places.joins)
   sea.recall(1)
   expect linkage.links_of(sea.layout).all((_, link) => link.state() == :cut_off)
-  expect sea.fleet[2..].map(craft => copy craft.joins) == linked and linked[0].size == 2
+  expect sea.fleet[2..].map(craft => copy craft.stops.places.joins) == linked
+    and linked[0].size == 2
 }
 
 // Each of the three joins the other two, so each could wait for the next at once.
@@ -94,7 +109,7 @@ test "submersibles in a ring of loops never wait for each other for good" (seed:
   var rng = random.new(seed)
   centers = [vec2(830, 300), vec2(730, 470), vec2(930, 470)]
   var sea = launched_anyhow(edit rng, centers.map(center => opening.oval(center, vec2(90, 90), 0)))
-  expect sea.fleet.all(craft => craft.joins.size == 2)
+  expect sea.fleet.all(craft => craft.stops.places.joins.size == 2)
   for _ in 0..10 {
     var moved = Set<Int>()
     for _ in 0..130 {
