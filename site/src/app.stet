@@ -11,9 +11,11 @@ import ./page/drawing
 import ./page/forecast { Forecast }
 import ./page/helm
 import ./page/lens
+import ./page/lettering { Lettering }
 import ./page/masthead { Masthead }
-import ./page/news { Lettering }
+import ./page/orders
 import ./page/panels { Panels }
+import ./page/selection
 import ./page/world
 
 var screen: HTMLCanvasElement? = none
@@ -44,7 +46,7 @@ task play {
     last_frame = now
     graphics.resize_to_display(canvas)
     helm.resize(F32(canvas.client_width), F32(canvas.client_height))
-    world.seen_by(helm.sight.camera(), drawing.guides()).draw(canvas)
+    drawing.seen_by(helm.sight.camera()).draw(canvas)
   }
 }
 
@@ -52,12 +54,12 @@ task play {
 fn undo_by_keys(event: KeyEvent) {
   if shortcuts.keys_of(event) != "mod+z" { return }
   event.prevent_default()
-  if not event.repeat { world.undo() }
+  if not event.repeat { orders.undo() }
 }
 
 fn escape() {
   helm.abandon()
-  world.stop_waiting()
+  selection.stop_waiting()
 }
 
 view Page() {

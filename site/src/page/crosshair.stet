@@ -6,7 +6,6 @@ import ./aim { Aim }
 import ./helm
 import ./names
 import ./news
-import ./world
 
 type Order = move(Vec2) | let_go | lay_corner | abandon
 
@@ -56,7 +55,7 @@ pub fn press(event: KeyEvent) {
   match order {
     :move(way) => move(way)
     :let_go => let_go()
-    :lay_corner => if world.takes_loops { @corners.push(@place) }
+    :lay_corner => if aim.takes_loops { @corners.push(@place) }
     :abandon => abandon()
   }
 }

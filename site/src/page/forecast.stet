@@ -6,10 +6,11 @@ import ../sea/trench
 import ./aim
 import ./helm
 import ./names { StateMark }
+import ./selection
 import ./world
 
 // The craft that's being given an order won't have its old loop any more.
-live others = Linkage(world.layout, without: world.awaited?.id)
+live others = Linkage(world.layout, without: selection.awaited)
 
 // `state` is none for a loop that's too small.
 data Prospect { at: Vec2, state: State? }

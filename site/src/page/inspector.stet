@@ -6,12 +6,14 @@ import ../sea/chart
 import ../sea/craft { Craft }
 import ../sea/tracking
 import ../sea/trench
+import ./orders
+import ./selection
 import ./waiting
 import ./world
 
 pub view Inspector() {
   <section class="panel inspector" aria-label="Inspector">
-    if world.selected is some(id) and world.sea.craft(id) is some(craft) {
+    if selection.picked is some(id) and world.sea.craft(id) is some(craft) {
       <Memory craft={craft}/>
     } else if world.followed is some(id) and world.sea.network.readings.get(id) is some(reading) {
       <Journey id={id} reading={reading}/>
@@ -55,7 +57,10 @@ view Memory(craft: Craft) {
       <button
         class="plain glow-{glow}"
         aria-label="Follow reading {id}"
-        on.click={world.follow(id)}
+        on.click={
+          world.follow(id)
+          selection.clear()
+        }
       >
         "{carrier.permits(id)}"
       </button>
@@ -67,13 +72,13 @@ view Memory(craft: Craft) {
     <button
       class="small"
       disabled={craft.stage == :homeward}
-      on.click={waiting.begin(craft, by_keys: event.click_count == 0)}
+      on.click={waiting.begin(craft.id, by_keys: event.click_count == 0)}
     >
       if craft.kind() == :submersible { "New loop" } else { "Move" }
     </button>
-    <button class="small" disabled={craft.stage == :homeward} on.click={world.recall(craft.id)}>
+    <button class="small" disabled={craft.stage == :homeward} on.click={orders.recall(craft.id)}>
       "Recall"
     </button>
-    <button class="small" on.click={world.close_panel()}>"Close"</button>
+    <button class="small" on.click={selection.clear()}>"Close"</button>
   </div>
 }

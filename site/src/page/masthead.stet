@@ -3,6 +3,8 @@ import icons { Icon }
 import ../rules/network { buoy }
 import ./crosshair
 import ./legend { Legend }
+import ./orders
+import ./selection
 import ./waiting { Waiting }
 import ./world
 
@@ -35,7 +37,7 @@ pub view Masthead() {
       <button
         title="Take back the latest drop or launch (Ctrl+Z or Cmd+Z)"
         disabled={not world.sea.can_undo()}
-        on.click={world.undo()}
+        on.click={orders.undo()}
       >
         "Undo"
       </button>
@@ -49,7 +51,7 @@ pub view Masthead() {
 view Hint() {
   <p>
     if not crosshair.is_shown {
-      match world.awaited?.kind {
+      match selection.awaited_kind {
         none => {
           <b>"Tap"</b>" to drop an instrument. "<b>"Drag"</b>" to draw a patrol loop."
         }
@@ -58,7 +60,7 @@ view Hint() {
       }
     } else if crosshair.corners.is_empty() {
       <b>"W A S D"</b>" aim. "
-      match world.awaited?.kind {
+      match selection.awaited_kind {
         none => {
           <b>"Enter"</b>" drops or picks. "<b>"Space"</b>" starts a loop."
         }
@@ -66,7 +68,7 @@ view Hint() {
         some(_) => { <b>"Space"</b>" starts the loop." }
       }
     } else {
-      finishes = if world.awaited is none { "launches" } else { "finishes" }
+      finishes = if selection.awaited is none { "launches" } else { "finishes" }
       <b>"Space"</b>" lays a corner. "<b>"Enter"</b>" {finishes}. "<b>"Esc"</b>" cancels."
     }
   </p>

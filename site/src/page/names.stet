@@ -22,7 +22,8 @@ pub fn craft_at(at: Vec2) -> CarrierId? {
     if tag.covers(pixel) { return craft }
   }
 
-  world.craft_near(at)
+  nearest = try world.sea.fleet.min_by(craft => (craft.at - at).length())
+  if (nearest.at - at).length() < 32 { nearest.id } else { none }
 }
 
 pub view Names() {

@@ -3,12 +3,15 @@
 import icons { Icon }
 import ./inspector { Inspector }
 import ./news { Headlines }
-import ./world
+
+var are_shown = true
+
+pub fn show() { @are_shown = true }
 
 pub view Panels() {
-  live label = if world.shows_panels { "Hide the panels" } else { "Show the panels" }
+  live label = if @are_shown { "Hide the panels" } else { "Show the panels" }
 
-  if world.shows_panels {
+  if @are_shown {
     <Headlines/>
     <Inspector/>
   }
@@ -16,10 +19,8 @@ pub view Panels() {
     class="icon panel-switch"
     aria-label={@label}
     title={@label}
-    on.click={world.toggle_panels()}
+    on.click={@are_shown = not @are_shown}
   >
-    <Icon
-      name={if world.shows_panels { icons.panel_bottom_close } else { icons.panel_bottom_open }}
-    />
+    <Icon name={if @are_shown { icons.panel_bottom_close } else { icons.panel_bottom_open }}/>
   </button>
 }

@@ -1,20 +1,21 @@
 // After "New loop" or "Move", the page waits for that craft's order, and says so.
 import page { Window }
-import ../sea/craft { Craft }
+import ../rules/carrier { CarrierId }
 import ./crosshair
 import ./helm
+import ./selection
 import ./world
 
 // The chart gets the focus, since the order may be given by keys.
-pub fn begin(craft: Craft, by_keys: Bool) {
-  world.await_order(craft)
+pub fn begin(craft: CarrierId, by_keys: Bool) {
+  selection.await_order(craft)
   Window.focus("chart")
   if by_keys { crosshair.show() }
 }
 
 // A loop that was begun for the craft mustn't go on to launch another, or the other way round.
 task abandon_what_was_begun {
-  restart on world.awaited
+  restart on selection.awaited
 
   crosshair.abandon()
   helm.abandon()
@@ -22,12 +23,14 @@ task abandon_what_was_begun {
 
 // This isn't in the craft's panel, which may have to be put away to reach the water behind it.
 pub view Waiting() {
+  live name = if selection.awaited is some(id) { world.sea.craft(id)?.name } else { none }
+
   <div class="waiting" role="status">
-    if world.awaited is some(craft) {
-      order = if craft.kind == :submersible { "loop" } else { "station" }
+    if @name is some(name) {
+      order = if selection.awaited_kind == :submersible { "loop" } else { "station" }
       <p>
-        <span>"Waiting for {craft.name}'s new {order}."</span>
-        <button class="small" on.click={world.stop_waiting()}>"Cancel"</button>
+        <span>"Waiting for {name}'s new {order}."</span>
+        <button class="small" on.click={selection.stop_waiting()}>"Cancel"</button>
       </p>
     }
   </div>
