@@ -154,6 +154,14 @@ pub spec fn permits_wait_for_word(before: Network, after: Network) -> Bool {
   }
 }
 
+// Two of these laws follow from the others, between any two Networks.
+pub proof fn older_laws_are_covered(before: Network, after: Network) {
+  claim if trades_divide_permits(before, after) { trades_are_in_range(before, after) }
+  claim if trades_divide_permits(before, after) and permits_wait_for_word(before, after) {
+    copies_wait_for_word(before, after)
+  }
+}
+
 // Apart from the buoy, a carrier only learns what one within range of it knew already. It never
 // forgets.
 pub spec fn word_travels_by_meeting(before: Network, after: Network) -> Bool {
