@@ -64,18 +64,6 @@ pub spec fn has_a_place_for(network: Network, taker: Carrier, id: ReadingId) -> 
   taker.copies.size + 1 + kept <= 24
 }
 
-// Whatever permits a carrier gains, a carrier within range of it has lost.
-pub spec fn trades_are_in_range(before: Network, after: Network) -> Bool {
-  every id, _ in before.readings {
-    every who, taker in after.carriers {
-      gained = held(after, who, id) - held(before, who, id)
-      gained <= 0 or any other, giver in before.carriers {
-        are_near(giver, taker) and held(before, other, id) - held(after, other, id) == gained
-      }
-    }
-  }
-}
-
 // Permits only change hands between two carriers that are in range. The taker is a submersible with
 // no copy, and gets half of them, or a last one if it wins that.
 pub spec fn trades_divide_permits(before: Network, after: Network) -> Bool {
@@ -125,21 +113,8 @@ pub spec fn readings_start_whole(before: Network, after: Network) -> Bool {
   }
 }
 
-// A carrier keeps each copy until it has word of its delivery, unless another takes the copy over.
-pub spec fn copies_wait_for_word(before: Network, after: Network) -> Bool {
-  every id, reading in before.readings {
-    every who, carrier in before.carriers {
-      if held(before, who, id) > 0 and held(after, who, id) == 0 {
-        has_word(carrier, reading) or any other, _ in before.carriers {
-          held(before, other, id) == 0 and held(after, other, id) == held(before, who, id)
-        }
-      }
-    }
-  }
-}
-
-// Nor does it give up a single permit without word, unless one in range gains it and none is
-// retired. A permit that's been retired stays so.
+// A carrier gives up no permit without word of its delivery, unless one in range gains it and none
+// is retired. So it discards no copy without word. A permit that's been retired stays so.
 pub spec fn permits_wait_for_word(before: Network, after: Network) -> Bool {
   every id, reading in before.readings {
     retired = after.readings.get(id)?.retired else 8
@@ -151,14 +126,6 @@ pub spec fn permits_wait_for_word(before: Network, after: Network) -> Bool {
         }
       }
     }
-  }
-}
-
-// Two of these laws follow from the others, between any two Networks.
-pub proof fn older_laws_are_covered(before: Network, after: Network) {
-  claim if trades_divide_permits(before, after) { trades_are_in_range(before, after) }
-  claim if trades_divide_permits(before, after) and permits_wait_for_word(before, after) {
-    copies_wait_for_word(before, after)
   }
 }
 

@@ -49,11 +49,9 @@ pub type Network {
   // A carrier that's on its way out counts as never having met the buoy.
   claim every _, carrier in @carriers { not carrier.is_outbound or carrier.met_buoy_at == 0 }
   claim @now >= 1
-  claim every method { laws.trades_are_in_range(old self, self) }
   claim every method { laws.trades_divide_permits(old self, self) }
   claim every method { laws.trades_leave_places_free(old self, self) }
   claim every method { laws.readings_start_whole(old self, self) }
-  claim every method { laws.copies_wait_for_word(old self, self) }
   claim every method { laws.permits_wait_for_word(old self, self) }
   claim every method { laws.word_travels_by_meeting(old self, self) }
   claim every method { laws.word_starts_at_the_buoy(old self, self) }
