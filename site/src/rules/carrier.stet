@@ -58,6 +58,8 @@ pub data Carrier {
 
 pub fn Carrier.permits(self, reading: ReadingId) -> Int { @copies.get(reading) else 0 }
 
+// The claim repeats the sizes on purpose. The Network's claim on memory goes by the table of Kinds,
+// so it would still hold after a slip in that table, and this one wouldn't.
 pub fn Carrier.has_room(self) -> Bool {
   claim result
     == (@copies.size < match @kind {

@@ -16,12 +16,11 @@ const beats_per_reading = 16
 
 pub const most_instruments = 16
 
+// There are as many submersibles as names.
 pub const names: List<Text> = [
   "Minnow", "Pipit", "Limpet", "Sprat", "Winkle", "Guppy", "Cockle", "Dab", "Blenny", "Smelt",
   "Goby", "Krill",
 ]
-
-pub const most_submersibles = names.size
 
 // `undoable` lists the drops and launches that can still be taken back, with the latest last.
 pub type Expedition {

@@ -118,7 +118,7 @@ test "any fleet's links agree with a slow model" (seed: u32) {
   for craft in working {
     shape = match craft.job {
       :patrol(patrol) => outline.of_loop(patrol)
-      :survey(_) => outline.of_place(craft.course.end())
+      :survey(_) => outline.of_place(craft.course.points.last() else panic("it has two"))
     }
 
     parts.push(Part { name: craft.name, kind: craft.kind(), shape })

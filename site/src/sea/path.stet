@@ -12,8 +12,6 @@ pub type Path { pub readonly points: List<Vec2> } where points.size >= 2
 
 pub fn Path.length(self) -> F32 { F32(@points.size - 1) * spacing }
 
-pub fn Path.end(self) -> Vec2 { @points[@points.size - 1] }
-
 pub fn Path.at(self, distance: F32) -> Vec2 {
   steps = clamp(distance, 0, @length()) / spacing
   index = steps.to_int_clamped(0, @points.size - 2)

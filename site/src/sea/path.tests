@@ -21,6 +21,6 @@ test "a dot or a twitch isn't a loop, but a line is patrolled out and back" {
 test "any scribble makes a closed loop that stays in the water" (scribble: List<(u8, u8)>) {
   stroke = scribble.map(((x, y)) => vec2(F32(x) * 8 - 200, F32(y) * 5 - 150))
   patrol = loop_along(stroke) else return
-  expect patrol.end() == patrol.points[0]
+  expect patrol.points.last() == patrol.points[0]
   expect patrol.points.all(trench.is_water)
 }
