@@ -1,7 +1,10 @@
 import math { tau }
 import shading { Vec2, direction, srgb, vec2 }
 import test_tabs { BrowserTab, css, open_blank_tab, wait }
-import ./page/helpers { canvas, draw_loop, open_playing, place_of_craft, point_at_place, tap_place }
+import ./page/helpers {
+  canvas, draw_loop, fleet, middle_of, open_playing, place_of_craft, point_at_place, tap, tap_place,
+  totals,
+}
 import ./page/lens
 import ./picture/plankton { Plankton }
 import ./picture/sketch { is_like }
@@ -77,18 +80,35 @@ test "a tap drops an instrument, whose patch stays gray until a drawn loop fetch
   expect not is_gray(tab, beside)
 }
 
+test "README.md's first discovery works as it's written" {
+  set_time_limit(480s)
+  (width, height) = each((960, 600), (1920, 1000))
+  tab = open_playing(width, height)
+  tab.set_frame_rate(4)
+  (x, y) = tab.bounding_boxes(css(".rumor")).map(middle_of).max() else panic("there are eight")
+  tap(tab, x, y)
+  expect totals(tab).ends_with(" · 1 cut off")
+  wait(4s)
+
+  draw_loop(tab, [vec2(800, 0), place_of_craft(tab, "5")])
+  expect fleet(tab)[7..] == ["5", "Sprat"] and totals(tab).ends_with("on the way")
+  expect not tab.has_text(css(".news"), "Jellyfish")
+  wait(30s)
+  expect tab.has_text(css(".news"), "Jellyfish bloom off the east shelf")
+}
+
 test "a loop that's too small is explained, and pausing stops the news" {
   set_time_limit(480s)
   tab = open_drawn()
   draw_loop(tab, [vec2(1200, 200), vec2(1230, 200)])
   expect tab.is_visible("That loop is too small to patrol.")
   tab.click("Pause")
-  totals = tab.texts(css(".totals"))
+  before = totals(tab)
   let_pass(tab, 15s)
-  expect tab.texts(css(".totals")) == totals
+  expect totals(tab) == before
   tab.click("8×")
   let_pass(tab, 5s)
-  expect tab.texts(css(".totals")) != totals
+  expect totals(tab) != before
 }
 
 test "a browser with no GPU is told so" {

@@ -66,7 +66,8 @@ fn move(way: Vec2) {
   @from_middle = @pixel + way * step - window / 2
 }
 
-// As with a pointer, a loop may end on the headlines, but a tap there does nothing.
+// As with a pointer, a loop may end on the headlines, but a tap there does nothing. Only a handler
+// can ask where they are, so `aimed_at` doesn't know, and the forecast still shows.
 fn let_go() {
   if @corners.is_empty() and news.headlines_cover(F64(@pixel.x), F64(@pixel.y)) { return }
   aim.let_go()
